@@ -1,0 +1,17 @@
+# Notes
+
+## Open questions about the spec
+- **Is "the answer" the stranger, or the whole ring?** It's taken to be the stranger. Reasoning
+  always settles who that is, but may leave some of the ring's order open. The ending shows the ring.
+- **What happens after a wrong name?** The game ends, and explains itself. With a second try,
+  naming snakes in turn would beat reasoning.
+- **How many are "your last few olives"?** Three.
+
+## Rules that must always hold
+1. A real snake never lies about a taste, and both neighbors of a real snake object to its olive.
+2. Nobody ever tastes what the stranger eats.
+3. Every seed has exactly one answer, and I can reach it by reasoning with my three olives, without luck.
+4. The game never tells me that the stranger is attached, and the ending explains the answer.
+5. Manner never gives the stranger away: not its name, face, color, grudges or place in the quarrel.
+6. I never lose an olive or the game to a line that wasn't understood.
+7. The same seed and the same commands give the same morning.
