@@ -1,0 +1,39 @@
+// Everything that the player can know: what each snake ate, what it says it tastes, and who
+// objected to each olive. Nothing here says who the stranger is.
+
+pub const snake_count = 12
+
+// A snake's number is its place in the alphabet, which has nothing to do with its place in the
+// ring.
+pub type Snake = Int where 0 <= it < snake_count
+
+pub const everyone: [Snake; snake_count] = [0, 1, 2, 3, 4, 5, 6, 7, 8, 9, 10, 11]
+
+pub type Food = figs | fish | eggs | honey | cheese | onions
+
+// A snake complains about one of its neighbors' dishes, or about both.
+pub type Tastes = one(Food) | both(Food, Food)
+
+// Whether a snake that lies between these two dishes could truthfully say this.
+pub fn Tastes.fit_between(self, left: Food, right: Food) -> Bool {
+  match self {
+    :one(food) => food == left or food == right
+    :both(first, second) =>
+      (first == left and second == right) or (first == right and second == left)
+  }
+}
+
+pub data Report { dish: Food, tastes: Tastes }
+
+pub data Olive { eater: Snake, objectors: List<Snake> }
+
+pub data Evidence { reports: [Report; snake_count], olives: List<Olive> = [] }
+
+pub fn Evidence.dish(self, snake: Snake) -> Food { @reports[snake].dish }
+
+pub fn Evidence.tastes(self, snake: Snake) -> Tastes { @reports[snake].tastes }
+
+expect Tastes.one(:figs).fit_between(:fish, :figs)
+expect not Tastes.one(:figs).fit_between(:fish, :eggs)
+expect Tastes.both(:figs, :fish).fit_between(:fish, :figs)
+expect not Tastes.both(:figs, :figs).fit_between(:fish, :figs)

@@ -1,0 +1,90 @@
+// The secret: who grows beside whom, and who isn't attached.
+import ./evidence { Evidence, Olive, Snake, everyone, snake_count }
+
+pub const ring_size = snake_count - 1
+
+// `order` goes once around the ring and ends with the stranger. `places` is its inverse.
+pub type Ring { order: [Snake; snake_count], places: [Snake; snake_count] }
+  claim every snake in 0..snake_count { @order[@places[snake]] == snake }
+  claim every place in 0..snake_count { @places[@order[place]] == place }
+
+// Returns none unless `order` has every snake once. The last one is the stranger.
+pub fn Ring.of(order: [Snake]) -> Ring? {
+  if order.size != snake_count { return none }
+  var snakes = everyone, places = everyone
+  for place, snake in order {
+    snakes[place] = snake
+    places[snake] = place
+  }
+
+  if not everyone.all(n => snakes[places[n]] == n and places[snakes[n]] == n) { return none }
+  Ring { order: snakes, places }
+}
+
+pub fn Ring.stranger(self) -> Snake { @order[ring_size] }
+
+// Medusa's own snakes, once around the ring.
+pub fn Ring.members(self) -> [Snake] { @order[..ring_size] }
+
+// The stranger has no neighbors, so its `left` and `right` mean nothing.
+pub fn Ring.left(self, snake: Snake) -> Snake {
+  place = @places[snake]
+  @order[if place == 0 { ring_size - 1 } else { place - 1 }]
+}
+
+pub fn Ring.right(self, snake: Snake) -> Snake {
+  place = @places[snake]
+  @order[if place >= ring_size - 1 { 0 } else { place + 1 }]
+}
+
+// Whether `taster` really tastes what `eater` swallows.
+pub fn Ring.tastes(self, taster: Snake, eater: Snake) -> Bool {
+  taster != @stranger() and (eater == @left(taster) or eater == @right(taster))
+}
+
+pub proof fn nobody_tastes_the_stranger(ring: Ring, snake: Snake) {
+  claim not ring.tastes(snake, ring.stranger())
+  claim not ring.tastes(ring.stranger(), snake)
+}
+
+pub proof fn tasting_goes_both_ways(ring: Ring, snake: Snake, other: Snake) {
+  claim ring.tastes(snake, other) == ring.tastes(other, snake)
+}
+
+pub proof fn has_two_neighbors(ring: Ring, snake: Snake) {
+  require snake != ring.stranger()
+
+  claim ring.left(snake) != ring.right(snake)
+  claim ring.left(snake) != snake and ring.right(snake) != snake
+}
+
+// The real snakes that objected to this olive are exactly those that tasted it.
+pub spec fn is_honest_about(ring: Ring, olive: Olive) -> Bool {
+  every snake: Snake {
+    if snake != ring.stranger() {
+      olive.objectors.has(snake) == ring.tastes(snake, olive.eater)
+    }
+  }
+}
+
+// No real snake has lied, if this is the ring. The stranger may have said anything.
+pub spec fn is_honest(ring: Ring, evidence: Evidence) -> Bool {
+  every snake: Snake {
+    if snake != ring.stranger() {
+      evidence.tastes(snake)
+        .fit_between(evidence.dish(ring.left(snake)), evidence.dish(ring.right(snake)))
+    }
+  } and every olive in evidence.olives { is_honest_about(ring, olive) }
+}
+
+// Who objects when `eater` swallows an olive. They're listed by number, so that their order
+// doesn't tell a bluff from a real complaint.
+pub fn Ring.hear_olive(self, eater: Snake, stranger_bluffs: Bool) -> Olive {
+  claim result.eater == eater and is_honest_about(self, result)
+  claim if eater == @stranger() { result.objectors.is_empty() }
+
+  is_bluffing = stranger_bluffs and eater != @stranger()
+  objectors =
+    everyone.filter(snake => @tastes(snake, eater) or (is_bluffing and snake == @stranger()))
+  Olive { eater, objectors }
+}
