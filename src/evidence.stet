@@ -23,6 +23,15 @@ pub fn Tastes.fit_between(self, left: Food, right: Food) -> Bool {
   }
 }
 
+// On how many sides the snake says that it tastes this food.
+pub fn Tastes.sides_with(self, food: Food) -> Int {
+  match self {
+    :one(only) => if only == food { 1 } else { 0 }
+    :both(first, second) if first == food and second == food => 2
+    :both(first, second) => if first == food or second == food { 1 } else { 0 }
+  }
+}
+
 pub data Report { dish: Food, tastes: Tastes }
 
 pub data Olive { eater: Snake, objectors: List<Snake> }
@@ -32,6 +41,10 @@ pub data Evidence { reports: [Report; snake_count], olives: List<Olive> = [] }
 pub fn Evidence.dish(self, snake: Snake) -> Food { @reports[snake].dish }
 
 pub fn Evidence.tastes(self, snake: Snake) -> Tastes { @reports[snake].tastes }
+
+pub fn Evidence.with_olive(self, take olive: Olive) -> Evidence {
+  Evidence { reports: @reports, olives: @olives + [olive] }
+}
 
 expect Tastes.one(:figs).fit_between(:fish, :figs)
 expect not Tastes.one(:figs).fit_between(:fish, :eggs)

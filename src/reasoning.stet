@@ -1,0 +1,121 @@
+// The steps of reasoning that a player can take. Each supposes that one snake is the stranger, so
+// that all the others tell the truth, and finds something that couldn't then be so.
+part soundness
+
+import ./evidence { Evidence, Food, Olive, Snake, everyone }
+import ./ring {
+  Ring, has_two_neighbors, is_honest, is_honest_about, nobody_tastes_the_stranger,
+  tasting_goes_both_ways,
+}
+
+// Why a snake can't be the stranger.
+pub type Reason =
+  | was_tasted(Olive)         // It ate the olive, and another snake objected.
+  | too_few_objected(Olive)   // The eater would be real, without two real objectors.
+  | too_many_objected(Olive)  // The eater would have three neighbors.
+  | needed_by(Snake, Food)    // That snake would have nobody to get this taste from.
+  | would_crowd(Snake)        // That snake couldn't lie beside all those who'd need it.
+
+// Why one real snake can't be tasting another.
+pub type Obstacle = tastes_other_dishes | ignored_olive
+
+pub fn obstacle(evidence: Evidence, taster: Snake, eater: Snake) -> Obstacle? {
+  tastes = evidence.tastes(taster)
+  if tastes is :both(_, _) and tastes.sides_with(evidence.dish(eater)) == 0 {
+    :tastes_other_dishes
+  } else if evidence.olives.any(olive => olive.eater == eater and not olive.objectors.has(taster)) {
+    :ignored_olive
+  } else {
+    none
+  }
+}
+
+pub fn could_be_neighbors(evidence: Evidence, a: Snake, b: Snake) -> Bool {
+  a != b and obstacle(evidence, a, b) is none and obstacle(evidence, b, a) is none
+}
+
+pub fn could_supply(evidence: Evidence, eater: Snake, food: Food, taster: Snake) -> Bool {
+  evidence.dish(eater) == food and could_be_neighbors(evidence, taster, eater)
+}
+
+fn olive_reason(olive: Olive, suspect: Snake) -> Reason? {
+  real_objectors = everyone.count(snake => snake != suspect and olive.objectors.has(snake))
+  if olive.eater == suspect {
+    if real_objectors > 0 { :was_tasted(olive) } else { none }
+  } else if real_objectors < 2 {
+    :too_few_objected(olive)
+  } else if real_objectors > 2 {
+    :too_many_objected(olive)
+  } else {
+    none
+  }
+}
+
+fn is_needed(evidence: Evidence, suspect: Snake, taster: Snake, food: Food) -> Bool {
+  sides = evidence.tastes(taster).sides_with(food)
+  if taster == suspect or sides == 0 { return false }
+  everyone.count(eater => eater != suspect and could_supply(evidence, eater, food, taster)) < sides
+}
+
+// Whether `guest` has to lie beside `host` to get one of its tastes, if `suspect` is the stranger.
+fn depends_on(evidence: Evidence, guest: Snake, host: Snake, suspect: Snake) -> Bool {
+  food = evidence.dish(host)
+  guest != suspect
+    and evidence.tastes(guest).sides_with(food) > 0
+    and everyone.all(
+      eater => eater == host or eater == suspect or not could_supply(evidence, eater, food, guest)
+    )
+}
+
+pub fn dependents(evidence: Evidence, host: Snake, suspect: Snake) -> List<Snake> {
+  everyone.filter(guest => depends_on(evidence, guest, host, suspect))
+}
+
+fn would_crowd(evidence: Evidence, suspect: Snake, host: Snake) -> Bool {
+  if host == suspect or evidence.dish(host) != evidence.dish(suspect) { return false }
+  match dependents(evidence, host, suspect) {
+    [] | [_] => false
+    [a, b] => not evidence.tastes(host).fit_between(evidence.dish(a), evidence.dish(b))
+    else => true
+  }
+}
+
+// Returns the plainest reason why `suspect` has to be attached, or none if it's still in doubt.
+pub fn reason_to_clear(evidence: Evidence, suspect: Snake) -> Reason? {
+  // Whichever ring is the true one, its stranger is never cleared.
+  claim every ring: Ring {
+    if is_honest(ring, evidence) and suspect == ring.stranger() { result is none }
+  }
+
+  prove every ring: Ring {
+    if is_honest(ring, evidence) and suspect == ring.stranger() {
+      no_reason_applies(evidence, suspect)
+    }
+  } by {
+    stranger_is_never_cleared(ring, evidence)
+  }
+
+  for olive in evidence.olives {
+    if olive_reason(olive, suspect) is some(reason) { return reason }
+  }
+
+  for taster in everyone {
+    for food in Food.all {
+      if is_needed(evidence, suspect, taster, food) { return :needed_by(taster, food) }
+    }
+  }
+
+  for host in everyone {
+    if would_crowd(evidence, suspect, host) { return :would_crowd(host) }
+  }
+
+  none
+}
+
+pub fn suspects(evidence: Evidence) -> List<Snake> {
+  claim every ring: Ring {
+    if is_honest(ring, evidence) { result.has(ring.stranger()) }
+  }
+
+  everyone.filter(snake => reason_to_clear(evidence, snake) is none)
+}
