@@ -18,3 +18,22 @@ pub fn breakfast(lines: [Str]) -> Evidence {
 
 // Everyone eats figs and tastes figs, so anyone could be the stranger.
 pub fn all_figs() -> Evidence { breakfast([]) }
+
+// The first eleven make a ring in this order. The last two have the same report, so either of them
+// could be the stranger, and nobody else could.
+pub fn twins() -> Evidence {
+  breakfast([
+    "figs onions fish",
+    "fish figs eggs",
+    "eggs fish honey",
+    "honey eggs cheese",
+    "cheese honey figs",
+    "figs cheese eggs",
+    "eggs figs cheese",
+    "cheese eggs fish",
+    "fish cheese honey",
+    "honey fish onions",
+    "onions honey figs",
+    "onions honey figs",
+  ])
+}
