@@ -42,6 +42,10 @@ pub fn Evidence.dish(self, snake: Snake) -> Food { @reports[snake].dish }
 
 pub fn Evidence.tastes(self, snake: Snake) -> Tastes { @reports[snake].tastes }
 
+pub fn Evidence.has_had_olive(self, snake: Snake) -> Bool {
+  @olives.any(olive => olive.eater == snake)
+}
+
 pub fn Evidence.with_olive(self, take olive: Olive) -> Evidence {
   Evidence { reports: @reports, olives: @olives + [olive] }
 }
