@@ -1,0 +1,69 @@
+// One morning's game. The ring is private, so nothing that's printed can depend on who the stranger
+// is, except through an olive, until the player names a snake and the game is over.
+import random
+import ./breakfast { olive_count, serve }
+import ./evidence { Evidence, Olive, Snake, everyone }
+import ./reasoning { suspects }
+import ./ring { Ring, is_honest }
+import ./search { ring_without }
+
+// The stranger objects to about one olive in three.
+const bluff_odds = 3
+
+pub unique type Game {
+  pub readonly evidence: Evidence,
+  ring: Ring,
+  bluffs_at: List<Snake>,  // The stranger will object if one of these gets an olive.
+}
+  // No real snake has ever lied, at breakfast or about an olive.
+  claim is_honest(@ring, @evidence)
+  claim @evidence.olives.size <= olive_count
+
+pub type Refusal = no_olives_left | has_had_one
+
+pub data Ending { named: Snake, ring: Ring, evidence: Evidence }
+
+// The stranger is drawn only after breakfast is fixed, from all who could be. So no habit of the
+// snakes' reports, such as how many tastes they name, makes one suspect likelier than another.
+pub fn Game.deal(seed: Int) -> Game {
+  claim result.evidence.olives.is_empty()
+
+  var rng = random.new(seed)
+  evidence = serve(edit rng)
+  stranger = rng.choice(suspects(evidence)) else panic("a fair breakfast has suspects")
+  var snakes = everyone
+  rng.shuffle(edit snakes)
+  ring = ring_without(evidence, stranger, snakes) else panic("any suspect could be the stranger")
+  var bluffs_at = List<Snake>()
+  for snake in everyone {
+    if rng.below(bluff_odds) == 0 { bluffs_at.push(snake) }
+  }
+
+  Game { evidence, ring, bluffs_at }
+}
+
+pub fn Game.olives_left(self) -> Size { olive_count - @evidence.olives.size }
+
+pub fn Game.give_olive(edit self, eater: Snake) -> Olive {
+  claim fails
+    == ((old @evidence).olives.size == olive_count or (old @evidence).has_had_olive(eater))
+  claim if fails {
+    @evidence == old @evidence
+  } else {
+    result.eater == eater and @evidence.olives == (old @evidence).olives + [result]
+  }
+
+  claim @ring == old @ring and @evidence.reports == (old @evidence).reports
+
+  if @olives_left() == 0 { fail Refusal.no_olives_left }
+  if @evidence.has_had_olive(eater) { fail Refusal.has_had_one }
+  olive = @ring.hear_olive(eater, @bluffs_at.has(eater))
+  @evidence.olives.push(olive)
+  olive
+}
+
+pub fn Game.name(take self, named: Snake) -> Ending {
+  claim result.named == named and result.ring == old @ring and result.evidence == old @evidence
+
+  Ending { named, ring: @ring, evidence: @evidence }
+}

@@ -1,0 +1,119 @@
+import ./breakfast { suspect_count }
+import ./evidence { Food, Tastes }
+import ./plan { best_eater }
+
+// A model, written from the spec's words: a ring is a list of eleven, and the twelfth is the
+// stranger.
+fn could_say(tastes: Tastes, left: Food, right: Food) -> Bool {
+  [Tastes.one(left), :one(right), :both(left, right), :both(right, left)].has(tastes)
+}
+
+fn is_truthful_at(evidence: Evidence, chain: [Snake], at: Int) -> Bool {
+  left = chain[(at + 10) % 11]
+  right = chain[(at + 1) % 11]
+  could_say(
+    evidence.reports[chain[at]].tastes,
+    evidence.reports[left].dish,
+    evidence.reports[right].dish,
+  )
+}
+
+fn grow(evidence: Evidence, edit chain: List<Snake>, edit rings: List<List<Snake>>) {
+  if chain.size >= 3 and not is_truthful_at(evidence, chain, chain.size - 2) { return }
+  if chain.size == 11 {
+    if is_truthful_at(evidence, chain, 0) and is_truthful_at(evidence, chain, 10) {
+      rings.push(chain)
+    }
+
+    return
+  }
+
+  for next in everyone {
+    // Starting from the lowest snake saves finding each ring eleven times.
+    if next < chain[0] or chain.has(next) { continue }
+    chain.push(next)
+    grow(evidence, edit chain, edit rings)
+    _ = chain.pop()
+  }
+}
+
+fn every_ring(evidence: Evidence) -> List<List<Snake>> {
+  var rings = List<List<Snake>>()
+  for first in everyone[..2] {
+    var chain: List<Snake> = [first]
+    grow(evidence, edit chain, edit rings)
+  }
+
+  rings
+}
+
+fn left_out_of(ring: [Snake]) -> Snake {
+  everyone.first_where(snake => not ring.has(snake)) else panic("eleven isn't twelve")
+}
+
+fn neighbors_in(ring: [Snake], snake: Snake) -> List<Snake> {
+  at = ring.find(snake) else return []
+  [ring[(at + 10) % 11], ring[(at + 1) % 11]].sorted()
+}
+
+// Follows the plan in all these rings, with the stranger both bluffing and keeping quiet at each
+// olive.
+fn always_finds_stranger(evidence: Evidence, rings: [List<Snake>], olives: Size) -> Bool {
+  if suspects(evidence) is [last] { return rings.all(ring => left_out_of(ring) == last) }
+  eater = best_eater(evidence, olives) else return false
+  var rings_by_objectors = Map<List<Snake>, List<List<Snake>>>()
+  for ring in rings {
+    honest = neighbors_in(ring, eater)
+    rings_by_objectors.get_or_insert(honest, []).push(ring)
+    if ring.has(eater) {
+      rings_by_objectors.get_or_insert((honest + [left_out_of(ring)]).sorted(), []).push(ring)
+    }
+  }
+
+  rings_by_objectors.all((objectors, remaining) => {
+    always_finds_stranger(evidence.with_olive(Olive { eater, objectors }), remaining, olives - 1)
+  })
+}
+
+test "the olives find the stranger in every ring that breakfast allows" {
+  set_time_limit(120s)
+  breakfast = Game.deal(each(0..24)).evidence
+  rings = every_ring(breakfast)
+  expect everyone.filter(snake => rings.any(ring => left_out_of(ring) == snake))
+    == suspects(breakfast)
+  expect always_finds_stranger(breakfast, rings, 3)
+}
+
+test "real snakes tell the truth, and nobody tastes the stranger" (seed: Int, eater: Snake) {
+  set_time_limit(120s)
+  var game = Game.deal(seed)
+  ring = copy game.ring.members()
+  for at in 0..11 { expect is_truthful_at(game.evidence, ring, at) }
+
+  objectors = game.give_olive(eater).objectors
+  expect objectors.filter(snake => ring.has(snake)) == neighbors_in(ring, eater)
+}
+
+test "the stranger is any of the suspects, and sometimes bluffs" {
+  set_time_limit(120s)
+  var times_drawn = [0; suspect_count], bluffs = 0
+  for seed in 0..120 {
+    var game = Game.deal(seed)
+    at = suspects(game.evidence).find(game.ring.stranger()) else panic("the stranger is a suspect")
+    times_drawn[at] += 1
+    if game.give_olive(game.ring.members()[0]).objectors.size == 3 { bluffs += 1 }
+  }
+
+  expect times_drawn.all(times => 10 <= times <= 30)
+  expect 25 <= bluffs <= 55
+}
+
+test "a second helping and a fourth olive are refused" {
+  var game = Game.deal(1)
+  _ = game.give_olive(0)
+  expect game.give_olive(0) fails :has_had_one
+  expect game.olives_left() == 2
+  _ = game.give_olive(1)
+  _ = game.give_olive(2)
+  expect game.give_olive(3) fails :no_olives_left
+}
