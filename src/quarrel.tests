@@ -1,0 +1,32 @@
+import ./evidence { Food }
+import ./game { Game }
+
+fn foods_in(text: Str) -> Set<Food> { Set.of(Food.all.filter(food => text.contains(food.name))) }
+
+test "each snake's speech names its dish and its tastes, and no other food" {
+  seed = each(0..12)
+  cast = Cast.new(seed, :plain)
+  evidence = Game.deal(seed).evidence
+  var page = Page.new()
+  write_quarrel(edit page, cast, evidence)
+  speeches =
+    page.lines.join("\n").replace("\n    ", " ").lines().map(line => "{line.trim()}").sorted()
+  expect speeches.size == 12
+  for snake in everyone {
+    (manner, some(words)) = speeches[snake].cut(':') else panic("a speech has a colon")
+    tastes = Food.all.filter(food => evidence.tastes(snake).sides_with(food) > 0)
+    expect manner.starts_with("{cast.name(snake)}, ")
+    expect foods_in(manner) == Set.of([evidence.dish(snake)])
+    expect foods_in(words) == Set.of(tastes)
+  }
+}
+
+test "no phrase mentions a food of its own" {
+  for phrase in table_manners
+      + complaints_of_one
+      + complaints_of_two
+      + complaints_of_a_double
+      + grudges {
+    expect foods_in(phrase).is_empty()
+  }
+}
