@@ -35,7 +35,7 @@ table Crayon | ansi256: Int | ansi16: Int {
   carnation  | 211          | 95
 }
 
-pub type Purpose = casting | quarrel
+pub type Purpose = casting | quarrel | head | tangle
 
 pub type Cast { seed: Int, names: List<Text>, crayons: List<Crayon>, palette: ColorSupport }
 

@@ -3,6 +3,7 @@ import cli
 import terminal
 import ./cast { Cast }
 import ./game { Game }
+import ./heads { write_heads }
 import ./page { Page }
 import ./quarrel { write_quarrel }
 
@@ -26,6 +27,7 @@ fn main() -> u8 {
   seed = options.seed else Random.below(fresh_seed_limit)
   cast = Cast.new(seed, if options.color { :ansi256 } else { terminal.palette(:output) })
   var page = Page.new()
+  write_heads(edit page, cast)
   write_quarrel(edit page, cast, Game.deal(seed).evidence)
   print(page, cast)
   0
