@@ -1,0 +1,42 @@
+// Reads what the player types. Olives and the one guess can't be taken back, so a line that might
+// mean something else is refused.
+import ./cast { Cast }
+import ./evidence { Snake, everyone }
+
+pub type Command = olive(Snake) | name(Snake) | notes | look | help | quit
+
+pub type Mistake =
+  | blank
+  | not_a_command
+  | olive_for_nobody
+  | name_of_nobody
+  | no_such_snake
+  | only_a_name(Snake)
+
+pub fn parse(line: Str, cast: Cast) -> Command {
+  lowered = line.trim().trim_chars(ascii_set(".!")).lower_ascii()
+  match lowered.words().list() {
+    [] => fail Mistake.blank
+    ["notes"] => :notes
+    ["look" | "quarrel"] => :look
+    ["help" | "rules" | "?"] => :help
+    ["quit" | "exit" | "q"] => :quit
+    ["olive" | "o" | "give" | "feed"] | ["give", "olive"] => fail Mistake.olive_for_nobody
+    ["name" | "accuse"] => fail Mistake.name_of_nobody
+    ["olive" | "o" | "give" | "feed", who]
+      | ["olive", "to" | "for", who]
+      | ["give" | "feed", who, "an", "olive"]
+      | ["give", "olive", who]
+      | ["give", "olive", "to", who]
+      | ["give", "an", "olive", "to", who] =>
+        :olive(find(who, cast) else fail Mistake.no_such_snake)
+    ["name" | "accuse", who] => :name(find(who, cast) else fail Mistake.no_such_snake)
+    [who] => fail Mistake.only_a_name(find(who, cast) else fail Mistake.not_a_command)
+    else => fail Mistake.not_a_command
+  }
+}
+
+// Any start of a name will do, since no two have the same initial.
+fn find(word: Str, cast: Cast) -> Snake? {
+  everyone.first_where(snake => cast.name(snake).lower_ascii().starts_with(word))
+}
