@@ -35,7 +35,7 @@ table Crayon | ansi256: Int | ansi16: Int {
   carnation  | 211          | 95
 }
 
-pub type Purpose = casting | quarrel | head | tangle
+pub type Purpose = casting | quarrel | head | tangle | olives | farewell
 
 pub type Cast { seed: Int, names: List<Text>, crayons: List<Crayon>, palette: ColorSupport }
 
@@ -59,6 +59,18 @@ fn generator(seed: Int, purpose: Purpose, snake: Snake) -> Rng {
 pub fn pick(edit rng: Rng, choices: [Str]) -> Text { choices[rng.below(choices.size)] }
 
 pub fn Cast.name(self, snake: Snake) -> Str { @names[snake] }
+
+// As in "Agnes, Basil and Clive".
+pub fn Cast.list(self, snakes: [Snake], conjunction: Str = "and") -> Text {
+  match snakes {
+    [] => "nobody"
+    [only] => @name(only)
+    else => {
+      last = snakes.size - 1
+      "{snakes[..last].map(snake => @name(snake)).join(", ")} {conjunction} {@name(snakes[last])}"
+    }
+  }
+}
 
 // Returns the text in this snake's crayon.
 pub fn Cast.paint(self, snake: Snake, text: Str) -> Text {

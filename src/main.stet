@@ -1,11 +1,15 @@
 // One Snake Too Many. This is the only module that reads or prints.
 import cli
+import io
 import terminal
 import ./cast { Cast }
+import ./command
+import ./ending { write_ending }
+import ./evidence { Snake }
 import ./game { Game }
-import ./heads { write_heads }
 import ./page { Page }
-import ./quarrel { write_quarrel }
+import ./quarrel { write_olive }
+import ./scenes
 
 // A seed that's chosen for the player is short enough to tell a friend.
 const fresh_seed_limit = 100_000
@@ -22,13 +26,53 @@ fn print(page: Page, cast: Cast) {
   for line in page.lines { Console.print(cast.paint_names(line)) }
 }
 
+fn offer_olive(edit page: Page, cast: Cast, edit game: Game, eater: Snake) {
+  earlier = game.evidence.olives.size
+  olive = game.give_olive(eater) catch refusal {
+    return page.paragraph(scenes.refusal_text(cast, refusal, eater))
+  }
+
+  write_olive(edit page, cast, olive, earlier)
+}
+
+fn play(seed: Int, cast: Cast) {
+  var game = Game.deal(seed), input = io.stdin(), page = Page.new()
+  scenes.write_opening(edit page, cast, game.evidence, seed)
+  loop {
+    page.gap()
+    page.line(scenes.prompt(game.olives_left()))
+    print(page, cast)
+
+    line = input.read_line() else break
+    page = Page.new()
+    page.gap()
+    wish = command.parse(line.utf8_lossy(), cast) catch mistake {
+      page.paragraph(scenes.mistake_text(cast, mistake))
+      continue
+    }
+
+    match wish {
+      :olive(eater) => offer_olive(edit page, cast, edit game, eater)
+      :name(snake) => {
+        write_ending(edit page, cast, game.name(snake))
+        return print(page, cast)
+      }
+      :notes => scenes.write_notes(edit page, cast, game.evidence)
+      :look => scenes.write_breakfast(edit page, cast, game.evidence)
+      :help => scenes.write_help(edit page)
+      :quit => break
+    }
+  }
+
+  page = Page.new()
+  scenes.write_leaving(edit page, seed)
+  print(page, cast)
+}
+
 fn main() -> u8 {
   options = cli.read<Options>("snakes") catch e { return cli.report(e) }
   seed = options.seed else Random.below(fresh_seed_limit)
   cast = Cast.new(seed, if options.color { :ansi256 } else { terminal.palette(:output) })
-  var page = Page.new()
-  write_heads(edit page, cast)
-  write_quarrel(edit page, cast, Game.deal(seed).evidence)
-  print(page, cast)
+  play(seed, cast) catch e { return io.report(2, "snakes: {e}") }
   0
 }

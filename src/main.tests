@@ -1,5 +1,5 @@
 // These tests run the real main on a simulated machine.
-import server/scenarios { run_command }
+import server/scenarios { becomes_true, run_command, start_command }
 
 fn with_tool(scene: fn()) { scenarios.run(main, autostart: false, scene) }
 
@@ -23,4 +23,70 @@ test "there are crayons on a terminal or on request, and none in a pipe" with sc
 
 test "a seed has to be a number" with scenarios {
   with_tool(() => { expect run_command("--seed figs").exit_code == 2 })
+}
+
+// Returns what's printed after the first prompt, as one line. In seed 7, Hilda is the stranger, and
+// Audrey lies between Felix and Ivor.
+fn replies(input: [u8], seed: Int = 7) -> Text {
+  outcome = run_command("--seed {seed}", input: input)
+  expect outcome.exit_code == 0 and outcome.stderr == ""
+  expect outcome.stdout.ends_with("\n") and outcome.stdout.lines().all(line => line.size < 80)
+  (_, some(rest)) = outcome.stdout.cut_text("What now?") else panic("there is a prompt")
+  rest.words().list().join(" ")
+}
+
+test "an olive brings objections, which go into the notes" with scenarios {
+  with_tool(() => {
+    text = replies("olive Audrey\nnotes\n")
+    expect text.contains("Felix: \"") and text.contains("Ivor: \"") and text.count(": \"") == 2
+    expect text.contains("onions Audrey fish and cheese")
+      and text.contains("honey Kitty figs and ?")
+    expect text.contains("Audrey had an olive, and Felix and Ivor objected. You have 2 olives.")
+    expect replies("olive Hilda\n").contains("Nobody objects at all.")
+  })
+}
+
+test "the right snake says how long it has lived there, and leaves" with scenarios {
+  with_tool(() => {
+    text = replies("name Hilda\nnotes\n")
+    expect text.contains("you are right") and text.contains("years")
+    expect text.contains("Felix------Audrey-----Ivor") and not text.contains("What now?")
+  })
+}
+
+test "a wrong name ends the game too" with scenarios {
+  with_tool(() => {
+    text = replies("name Audrey\nname Hilda\n")
+    expect text.contains("say Medusa, Audrey, Felix and Ivor. That one is attached.")
+    expect text.contains("The stranger was Hilda") and not text.contains("you are right")
+  })
+}
+
+test "lines that aren't understood, and olives that are refused, cost nothing" with scenarios {
+  with_tool(() => {
+    not_utf8: [u8; 2] = [0xff, '\n']
+    nonsense = concat(["\nolive\nolive Zeus\nname\nname Zeus\nHilda\nhelp\nlook\n", not_utf8])
+    expect replies(nonsense).count("You have 3 olives. What now?") == 9
+    expect replies("o a\no a\n").count("You have 2 olives.") == 2
+    expect replies("o a\no b\no c\no d\n").contains("There are none left.")
+  })
+}
+
+test "leaving keeps the secret" with scenarios {
+  with_tool(() => {
+    goodbye = "You tiptoe out, and all twelve wave. To come back, use --seed 7."
+    expect replies("quit\nname Hilda\n") == goodbye
+    expect replies("") == goodbye
+  })
+}
+
+test "each line is answered before the next is typed" with scenarios {
+  with_tool(() => {
+    player = start_command("--seed 7")
+    expect becomes_true(1s, () => player.stdout().ends_with("You have 3 olives. What now?\n"))
+    player.type_text("olive a\n")
+    expect becomes_true(1s, () => player.stdout().ends_with("You have 2 olives. What now?\n"))
+    player.type_text("name h\n")
+    expect player.wait_for_exit(1s) == 0
+  })
 }

@@ -1,8 +1,8 @@
-// Puts the breakfast reports into the snakes' own words. Each list of phrases is shuffled and dealt
+// Puts the evidence into the snakes' own words. Each list of phrases is shuffled and dealt
 // out, so that no two snakes use the same one.
 import random { Rng }
 import ./cast { Cast }
-import ./evidence { Evidence, Tastes, everyone }
+import ./evidence { Evidence, Olive, Tastes, everyone }
 import ./page { Page }
 
 const table_manners: List<Text> = [
@@ -75,9 +75,30 @@ const grudges: List<Text> = [
   "You waved at Perseus, NAME. Waved.",
 ]
 
+const swallowings: List<Text> = [
+  "NAME takes the olive from your fingers and swallows it whole.",
+  "NAME says \"For me?\" and the olive is gone.",
+  "NAME looks to see that the others are watching, and eats the olive slowly.",
+  "NAME tosses the olive up, catches it, and bows.",
+  "The olive travels down NAME, a small contented bump.",
+]
+
+const objections: List<Text> = [
+  "Olive! Ugh. Who was that?",
+  "Oh, not olives.",
+  "Brine. All I taste is brine.",
+  "Was that an olive? At breakfast?",
+  "I felt the stone go down.",
+  "I wish to object to that olive.",
+  "Pah! Pah! Olive!",
+  "And now olive, on top of everything.",
+  "Some warning would have been nice. I hate olives.",
+  "That olive will be with me all day.",
+]
+
 type Phrases { of_one: List<Text>, of_two: List<Text>, of_a_double: List<Text> }
 
-pub fn shuffled(edit rng: Rng, phrases: [Text]) -> List<Text> { rng.sample(phrases, phrases.size) }
+fn shuffled(edit rng: Rng, phrases: [Text]) -> List<Text> { rng.sample(phrases, phrases.size) }
 
 fn draw(edit phrases: List<Text>) -> Text { phrases.pop() else panic("there are phrases for all") }
 
@@ -109,4 +130,22 @@ pub fn write_quarrel(edit page: Page, cast: Cast, evidence: Evidence) {
 
     page.item("{cast.name(snake)}, {manner}: \"{speech}\"")
   }
+}
+
+// `earlier` counts the olives before this one, each of which has used up to three objections.
+pub fn write_olive(edit page: Page, cast: Cast, olive: Olive, earlier: Size) {
+  var rng = cast.rng_for(:olives)
+  page.paragraph(shuffled(edit rng, swallowings)[earlier].replace("NAME", cast.name(olive.eater)))
+  words = shuffled(edit rng, objections)
+  for at, snake in olive.objectors {
+    page.item("{cast.name(snake)}: \"{words[3 * earlier + at]}\"")
+  }
+
+  page.paragraph(
+    if olive.objectors.is_empty() {
+      "You wait. Nobody objects at all."
+    } else {
+      "Nobody else objects."
+    }
+  )
 }

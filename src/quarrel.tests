@@ -30,3 +30,12 @@ test "no phrase mentions a food of its own" {
     expect foods_in(phrase).is_empty()
   }
 }
+
+test "a bluff is worded just as a real objection would be" {
+  // Whoever is second of three gets the same words.
+  cast = Cast.new(7, :plain)
+  var one = Page.new(), other = Page.new()
+  write_olive(edit one, cast, Olive { eater: 0, objectors: [1, 2, 9] }, 2)
+  write_olive(edit other, cast, Olive { eater: 0, objectors: [1, 3, 9] }, 2)
+  expect one.lines.map(line => line.replace(cast.name(2), cast.name(3))) == other.lines
+}
