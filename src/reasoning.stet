@@ -10,11 +10,9 @@ import ./ring {
 
 // Why a snake can't be the stranger.
 pub type Reason =
-  | was_tasted(Olive)         // It ate the olive, and another snake objected.
-  | too_few_objected(Olive)   // The eater would be real, without two real objectors.
-  | too_many_objected(Olive)  // The eater would have three neighbors.
-  | needed_by(Snake, Food)    // That snake would have nobody to get this taste from.
-  | would_crowd(Snake)        // That snake couldn't lie beside all those who'd need it.
+  | by_olive(Olive)         // The wrong number of real snakes would have objected.
+  | needed_by(Snake, Food)  // That snake would have nobody to get this taste from.
+  | would_crowd(Snake)      // That snake couldn't lie beside all those who'd need it.
 
 // Why one real snake can't be tasting another.
 pub type Obstacle = tastes_other_dishes | ignored_olive
@@ -38,17 +36,9 @@ pub fn could_supply(evidence: Evidence, eater: Snake, food: Food, taster: Snake)
   evidence.dish(eater) == food and could_be_neighbors(evidence, taster, eater)
 }
 
-fn olive_reason(olive: Olive, suspect: Snake) -> Reason? {
+fn is_cleared_by(olive: Olive, suspect: Snake) -> Bool {
   real_objectors = everyone.count(snake => snake != suspect and olive.objectors.has(snake))
-  if olive.eater == suspect {
-    if real_objectors > 0 { :was_tasted(olive) } else { none }
-  } else if real_objectors < 2 {
-    :too_few_objected(olive)
-  } else if real_objectors > 2 {
-    :too_many_objected(olive)
-  } else {
-    none
-  }
+  real_objectors != if olive.eater == suspect { 0 } else { 2 }
 }
 
 fn is_needed(evidence: Evidence, suspect: Snake, taster: Snake, food: Food) -> Bool {
@@ -96,7 +86,7 @@ pub fn reason_to_clear(evidence: Evidence, suspect: Snake) -> Reason? {
   }
 
   for olive in evidence.olives {
-    if olive_reason(olive, suspect) is some(reason) { return reason }
+    if is_cleared_by(olive, suspect) { return :by_olive(olive) }
   }
 
   for taster in everyone {

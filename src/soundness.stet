@@ -2,7 +2,7 @@
 part of reasoning
 
 spec fn no_reason_applies(evidence: Evidence, suspect: Snake) -> Bool {
-  every olive in evidence.olives { olive_reason(olive, suspect) is none }
+  every olive in evidence.olives { not is_cleared_by(olive, suspect) }
     and every taster: Snake {
       every food: Food { not is_needed(evidence, suspect, taster, food) }
     }
@@ -14,7 +14,7 @@ proof fn stranger_is_never_cleared(ring: Ring, evidence: Evidence) {
 
   claim no_reason_applies(evidence, ring.stranger())
 
-  prove every olive in evidence.olives { olive_reason(olive, ring.stranger()) is none } by {
+  prove every olive in evidence.olives { not is_cleared_by(olive, ring.stranger()) } by {
     no_olive_clears(ring, olive)
   }
 
@@ -32,7 +32,7 @@ proof fn stranger_is_never_cleared(ring: Ring, evidence: Evidence) {
 proof fn no_olive_clears(ring: Ring, olive: Olive) {
   require is_honest_about(ring, olive)
 
-  claim olive_reason(olive, ring.stranger()) is none
+  claim not is_cleared_by(olive, ring.stranger())
 
   if olive.eater != ring.stranger() {
     has_two_neighbors(ring, olive.eater)
