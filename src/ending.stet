@@ -1,8 +1,11 @@
 // What happens once a snake has been named.
 import ./cast { Cast, pick }
-import ./evidence { Snake }
+import ./evidence { Evidence, Snake, everyone }
+import ./explanation { method, next_step }
 import ./game { Ending }
 import ./page { Page }
+import ./reasoning { suspects }
+import ./search { possible_strangers }
 
 const parting_words: [Str; 8] = [
   "YEARS years, come the spring. I only came in out of the rain, and then it seemed rude to mention it. Thank you for having me.",
@@ -38,7 +41,61 @@ pub fn write_ending(edit page: Page, cast: Cast, ending: Ending) {
   }
 
   page.gap()
+  write_solution(edit page, cast, ending)
+  page.gap()
   write_ring(edit page, cast, ending)
+  page.gap()
+  page.paragraph(verdict(cast, ending))
+}
+
+// This tries every ring, so that a player who out-reasons the explanation isn't called lucky.
+fn verdict(cast: Cast, ending: Ending) -> Text {
+  possible = possible_strangers(ending.evidence)
+  named = cast.name(ending.named)
+  others = cast.list(possible.filter(snake => snake != ending.named), "or")
+  if ending.named != ending.ring.stranger() {
+    if possible.has(ending.named) {
+      "On what you had heard it might have been {named}, but it might have been {others}."
+    } else {
+      "You had heard enough to clear {named}, who will be bringing this up for years."
+    }
+  } else if possible.size == 1 {
+    "You found {named}, and you had heard enough to be sure."
+  } else {
+    "You found {named}, with some luck. On what you had heard, it might have been {others}."
+  }
+}
+
+fn write_solution(edit page: Page, cast: Cast, ending: Ending) {
+  page.line("HOW IT COULD BE KNOWN")
+  page.gap()
+  page.paragraph("{method} From breakfast alone:")
+  var known = Evidence { reports: ending.solution.reports }, in_doubt = copy everyone[..]
+  write_steps(edit page, cast, known, edit in_doubt)
+
+  for olive in ending.solution.olives {
+    if in_doubt.size == 1 { break }
+    eater = cast.name(olive.eater)
+    objectors = cast.list(olive.objectors)
+    event = if ending.evidence.olives.has(olive) {
+      "You gave {eater} an olive, and {objectors} objected."
+    } else {
+      "Had you given {eater} an olive, {objectors} would have objected."
+    }
+
+    page.gap()
+    page.paragraph("That leaves {cast.list(in_doubt)}. {event}")
+    known.olives.push(olive)
+    if suspects(known).size == in_doubt.size { page.item("* That clears nobody new.") }
+    write_steps(edit page, cast, known, edit in_doubt)
+  }
+
+  page.gap()
+  page.paragraph("That leaves only {cast.list(in_doubt)}, who made up every complaint.")
+}
+
+fn write_steps(edit page: Page, cast: Cast, known: Evidence, edit in_doubt: List<Snake>) {
+  while next_step(cast, known, edit in_doubt) is some(step) { page.item("* {step}") }
 }
 
 fn write_departure(edit page: Page, cast: Cast, stranger: Snake) {

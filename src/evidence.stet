@@ -40,6 +40,10 @@ pub data Evidence { reports: [Report; snake_count], olives: List<Olive> = [] }
 
 pub fn Evidence.dish(self, snake: Snake) -> Food { @reports[snake].dish }
 
+pub fn Evidence.eaters(self, food: Food) -> List<Snake> {
+  everyone.filter(snake => @dish(snake) == food)
+}
+
 pub fn Evidence.tastes(self, snake: Snake) -> Tastes { @reports[snake].tastes }
 
 pub fn Evidence.has_had_olive(self, snake: Snake) -> Bool {

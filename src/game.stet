@@ -3,6 +3,7 @@
 import random
 import ./breakfast { olive_count, serve }
 import ./evidence { Evidence, Olive, Snake, everyone }
+import ./plan { best_eater, can_settle }
 import ./reasoning { suspects }
 import ./ring { Ring, is_honest }
 import ./search { ring_without }
@@ -21,7 +22,12 @@ pub unique type Game {
 
 pub type Refusal = no_olives_left | has_had_one
 
-pub data Ending { named: Snake, ring: Ring, evidence: Evidence }
+pub data Ending {
+  named: Snake,
+  ring: Ring,
+  evidence: Evidence,  // What the player heard.
+  solution: Evidence,  // The same breakfast, with olives that leave one suspect.
+}
 
 // The stranger is drawn only after breakfast is fixed, from all who could be. So no habit of the
 // snakes' reports, such as how many tastes they name, makes one suspect likelier than another.
@@ -57,13 +63,37 @@ pub fn Game.give_olive(edit self, eater: Snake) -> Olive {
 
   if @olives_left() == 0 { fail Refusal.no_olives_left }
   if @evidence.has_had_olive(eater) { fail Refusal.has_had_one }
-  olive = @ring.hear_olive(eater, @bluffs_at.has(eater))
+  olive = @hear_olive(eater)
   @evidence.olives.push(olive)
   olive
 }
 
 pub fn Game.name(take self, named: Snake) -> Ending {
   claim result.named == named and result.ring == old @ring and result.evidence == old @evidence
+  claim result.solution.reports == result.evidence.reports
+  claim is_honest(result.ring, result.solution) and result.solution.olives.size <= olive_count
+  claim suspects(result.solution) == [result.ring.stranger()]
 
-  Ending { named, ring: @ring, evidence: @evidence }
+  Ending { named, ring: @ring, evidence: @evidence, solution: @solution() }
 }
+
+// Follows the player's olives for as long as they were sure to work, and the plan's from there.
+fn Game.solution(self) -> Evidence {
+  claim result.reports == @evidence.reports and result.olives.size <= olive_count
+  claim is_honest(@ring, result) and suspects(result) == [@ring.stranger()]
+
+  var solution = copy @evidence
+  while not can_settle(solution, olive_count - solution.olives.size) {
+    _ = solution.olives.pop() else panic("breakfast was fair")
+  }
+
+  while suspects(solution).size > 1 {
+    eater = best_eater(solution, olive_count - solution.olives.size)
+      else panic("the plan is sure to work")
+    solution.olives.push(@hear_olive(eater))
+  }
+
+  solution
+}
+
+fn Game.hear_olive(self, eater: Snake) -> Olive { @ring.hear_olive(eater, @bluffs_at.has(eater)) }

@@ -64,7 +64,7 @@ fn write_commands(edit page: Page) {
 pub fn write_notes(edit page: Page, cast: Cast, evidence: Evidence) {
   page.line("  ATE      SNAKE     SAYS IT TASTES")
   for food in Food.all {
-    for snake in everyone.filter(snake => evidence.dish(snake) == food) {
+    for snake in evidence.eaters(food) {
       page.line(
         "  {food.name.pad_end(9)}{cast.name(snake).pad_end(10)}{tastes_note(evidence.tastes(snake))}"
       )

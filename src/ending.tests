@@ -1,0 +1,56 @@
+import ./game { Game }
+
+fn ending_text(seed: Int, eaters: [Snake], named: Snake) -> (Ending, Text) {
+  var game = Game.deal(seed), page = Page.new()
+  for eater in eaters {
+    _ = game.give_olive(eater) catch _ { continue }
+  }
+
+  ending = game.name(named)
+  write_ending(edit page, Cast.new(seed, :plain), ending)
+  expect page.lines.all(line => line.size < 80)
+  text = page.lines.join(" ").words().list().join(" ")
+  (ending, text)
+}
+
+test "however the olives are spent, the ending clears all eleven and names the stranger" (
+  seed: Int,
+  eaters: List<Snake>,
+  named: Snake,
+) {
+  set_time_limit(120s)
+  (ending, text) = ending_text(seed, eaters, named)
+  cast = Cast.new(seed, :plain)
+  stranger = ending.ring.stranger()
+  subjects = text.split('*')
+    .list()[1..]
+    .map(step => step.cut_text(" attached"))
+    .filter_map(((subject, rest)) => {
+      if rest is none or subject.contains("That clears") { none } else { subject }
+    })
+
+  for snake in everyone {
+    times_cleared = subjects.count(subject => subject.contains(cast.name(snake)))
+    expect times_cleared == if snake == stranger { 0 } else { 1 }
+  }
+
+  expect text.contains("That leaves only {cast.name(stranger)},")
+  expect text.contains("you are right") == (named == stranger)
+  expect text.count("You gave") + text.count("Had you given") <= 3
+}
+
+// In seed 7, Hilda (7) is the stranger, Lois (11) is a suspect and Doris (3) isn't.
+test "the last line tells reasoning from luck" {
+  expect ending_text(7, [7], 7).1.ends_with("You found Hilda, and you had heard enough to be sure.")
+  expect ending_text(7, [], 7).1.ends_with(
+    "with some luck. On what you had heard, it might have been Beryl, Cynthia, Gordon, Ivor or Lois."
+  )
+  expect ending_text(7, [], 11).1.contains("it might have been Lois, but")
+  expect ending_text(7, [], 3).1.contains("You had heard enough to clear Doris")
+}
+
+test "the explanation follows the player's olives, and goes on where they stopped" {
+  (_, text) = ending_text(7, [0, 2], 3)
+  expect text.contains("You gave Audrey an olive, and Felix and Ivor objected.")
+  expect text.contains("Had you given Hilda an olive, nobody would have objected.")
+}

@@ -1,0 +1,42 @@
+import ./samples { all_figs, breakfast }
+
+// In this cast the snakes are Audrey, Beryl, Cynthia, Doris, Ernest, Felix and so on.
+fn step_for(evidence: Evidence, snakes: [Snake]) -> Text? {
+  var in_doubt = copy snakes
+  next_step(Cast.new(7, :plain), evidence, edit in_doubt)
+}
+
+fn after_olive(objectors: [Snake]) -> Evidence {
+  all_figs().with_olive(Olive { eater: 0, objectors })
+}
+
+test "there's no step when nobody can be cleared" { expect step_for(all_figs(), everyone) is none }
+
+test "each outcome of an olive has its argument" {
+  expect step_for(after_olive([]), [0, 1, 2])
+    == "Beryl and Cynthia are attached: only the stranger's olive goes untasted, and Audrey's did."
+  expect step_for(after_olive([1, 2]), [1, 3])
+    == "Beryl is attached: Audrey's olive was tasted, so Audrey has two neighbors, and two objections leave no room for a bluff."
+  expect step_for(after_olive([1, 2, 3]), [0, 1])
+    == "Audrey is attached: Audrey can't have three neighbors, so Beryl, Cynthia or Doris was bluffing about that olive."
+}
+
+test "a needed snake's step says why the other eaters won't do" {
+  expect step_for(breakfast(["fish figs", "fish figs", "figs fish fish"]), everyone)
+    == "Audrey and Beryl are attached, or Cynthia couldn't be tasting fish on both sides."
+  expect step_for(breakfast(["fish figs", "fish figs figs", "eggs fish"]), [0])
+    == "Audrey is attached, or Cynthia couldn't be tasting fish. Beryl ate fish too, but named both tastes, and neither is Cynthia's eggs."
+
+  evidence = breakfast(["fish figs", "fish figs", "eggs fish"])
+  expect step_for(evidence.with_olive(Olive { eater: 1, objectors: [5, 6] }), [0])
+    == "Audrey is attached, or Cynthia couldn't be tasting fish. Beryl ate fish too, but had an olive that Cynthia didn't taste."
+  expect step_for(evidence.with_olive(Olive { eater: 2, objectors: [0, 5, 6] }), [0])
+    == "Audrey is attached, or Cynthia couldn't be tasting fish. Beryl ate fish too, but didn't taste Cynthia's olive."
+}
+
+test "a crowded snake's step says what there's no room for" {
+  expect step_for(breakfast(["fish figs", "fish figs", "figs fish", "figs fish", "figs fish"]), [0])
+    == "Audrey is attached, or Cynthia, Doris and Ernest would all be tasting fish from Beryl, who has only two sides."
+  expect step_for(breakfast(["fish figs", "fish figs", "eggs fish", "eggs fish"]), [0])
+    == "Audrey is attached, or Cynthia and Doris would both be tasting fish from Beryl, who'd have no side left for its own taste of figs."
+}
