@@ -3,7 +3,7 @@
 import ./cast { Cast }
 import ./evidence { Snake, everyone }
 
-pub type Command = olive(Snake) | name(Snake) | notes | look | help | quit
+pub type Command = olive(Snake) | name(Snake) | notes | look | hint | help | quit
 
 pub type Mistake =
   | blank
@@ -19,6 +19,7 @@ pub fn parse(line: Str, cast: Cast) -> Command {
     [] => fail Mistake.blank
     ["notes"] => :notes
     ["look" | "quarrel"] => :look
+    ["hint"] => :hint
     ["help" | "rules" | "?"] => :help
     ["quit" | "exit" | "q"] => :quit
     ["olive" | "o" | "give" | "feed"] | ["give", "olive"] => fail Mistake.olive_for_nobody

@@ -7,6 +7,7 @@ import ./command
 import ./ending { write_ending }
 import ./evidence { Snake }
 import ./game { Game }
+import ./hints { Hints }
 import ./page { Page }
 import ./quarrel { write_olive }
 import ./scenes
@@ -36,7 +37,7 @@ fn offer_olive(edit page: Page, cast: Cast, edit game: Game, eater: Snake) {
 }
 
 fn play(seed: Int, cast: Cast) {
-  var game = Game.deal(seed), input = io.stdin(), page = Page.new()
+  var game = Game.deal(seed), hints = Hints.new(), input = io.stdin(), page = Page.new()
   scenes.write_opening(edit page, cast, game.evidence, seed)
   loop {
     page.gap()
@@ -59,6 +60,7 @@ fn play(seed: Int, cast: Cast) {
       }
       :notes => scenes.write_notes(edit page, cast, game.evidence)
       :look => scenes.write_breakfast(edit page, cast, game.evidence)
+      :hint => hints.write_next(edit page, cast, game.evidence, game.olives_left())
       :help => scenes.write_help(edit page)
       :quit => break
     }

@@ -90,3 +90,21 @@ test "each line is answered before the next is typed" with scenarios {
     expect player.wait_for_exit(1s) == 0
   })
 }
+
+test "hints take one step at a time, cost nothing, and end in advice" with scenarios {
+  with_tool(() => {
+    text = replies("hint\n".repeat(7))
+    expect text.count("To clear a snake") == 1 and text.count("is attached") == 6
+    expect text.count("You have 3 olives.") == 7
+    expect text.contains("That leaves Beryl, Cynthia, Gordon, Hilda, Ivor and Lois. Give ")
+    expect replies("olive Hilda\nhint\nhint\n").contains("That leaves only Hilda.")
+  })
+}
+
+test "hints admit it when the olives have been wasted" with scenarios {
+  with_tool(() => {
+    hints = "hint\n".repeat(12)
+    expect replies("o d\no f\n{hints}").contains("I can't see a sure way from here.")
+    expect replies("o d\no f\no e\n{hints}").contains("I can't get any further.")
+  })
+}

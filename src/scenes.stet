@@ -57,6 +57,7 @@ fn write_commands(edit page: Page) {
   page.line("  name NAME    name the stranger; you get one try")
   page.line("  notes        who ate what, and who tastes what, in a table")
   page.line("  look         see the heads and the quarrel again")
+  page.line("  hint         have Medusa take one step of the reasoning")
   page.line("  help, quit")
 }
 
@@ -103,7 +104,8 @@ pub fn refusal_text(cast: Cast, refusal: Refusal, eater: Snake) -> Text {
 pub fn mistake_text(cast: Cast, mistake: Mistake) -> Text {
   example = cast.name(0)
   match mistake {
-    :blank | :not_a_command => "You can say: olive NAME, name NAME, notes, look, help or quit."
+    :blank | :not_a_command =>
+      "You can say: olive NAME, name NAME, notes, look, hint, help or quit."
     :olive_for_nobody => "Twelve mouths open. Say whose, as in \"olive {example}\"."
     :name_of_nobody => "Say which, as in \"name {example}\"."
     :no_such_snake => "Nobody answers to that. They are {cast.list(everyone)}."

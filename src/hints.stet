@@ -1,0 +1,40 @@
+// Medusa thinks aloud, one step for each time that she's asked. She knows only what the player
+// does.
+import ./cast { Cast }
+import ./evidence { Evidence, Snake, everyone }
+import ./explanation { method, next_step }
+import ./page { Page }
+import ./plan { best_eater }
+
+pub type Hints { in_doubt: List<Snake> }
+
+pub fn Hints.new() -> Hints { Hints { in_doubt: copy everyone[..] } }
+
+pub fn Hints.write_next(
+  edit self,
+  edit page: Page,
+  cast: Cast,
+  evidence: Evidence,
+  olives_left: Size,
+) {
+  preface = if @in_doubt.size == everyone.size { "{method} " } else { "" }
+  thought =
+    next_step(cast, evidence, edit @in_doubt) else advice(cast, evidence, @in_doubt, olives_left)
+  page.paragraph("Medusa whispers: \"{preface}{thought}\"")
+}
+
+fn advice(cast: Cast, evidence: Evidence, in_doubt: [Snake], olives_left: Size) -> Text {
+  if in_doubt.size == 1 {
+    return "That leaves only {cast.list(in_doubt)}. You say it. I can't."
+  }
+
+  suggestion = if best_eater(evidence, olives_left) is some(eater) {
+    "Give {cast.name(eater)} an olive. Whoever objects, we'll have enough to finish."
+  } else if olives_left > 0 {
+    "I can't see a sure way from here. Try an olive on one of them."
+  } else {
+    "I can't get any further. Lay the ring out on paper, or guess."
+  }
+
+  "That leaves {cast.list(in_doubt)}. {suggestion}"
+}
