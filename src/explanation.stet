@@ -93,10 +93,17 @@ fn excuse(cast: Cast, evidence: Evidence, taster: Snake, eater: Snake) -> Text? 
   name = cast.name(taster)
   match (obstacle(evidence, eater, taster), obstacle(evidence, taster, eater)) {
     (some(:tastes_other_dishes), _) =>
-      "named both tastes, and neither is {name}'s {evidence.dish(taster)}"
+      "tastes only {foods_tasted(evidence, eater)}, and {name} ate {evidence.dish(taster)}"
     (some(:ignored_olive), _) => "didn't taste {name}'s olive"
     (none, some(:ignored_olive)) => "had an olive that {name} didn't taste"
     // The taster does taste this eater's food, so its other tastes are no obstacle.
     (none, some(:tastes_other_dishes) | none) => none
   }
+}
+
+fn foods_tasted(evidence: Evidence, snake: Snake) -> Text {
+  Food.all
+    .filter(food => evidence.tastes(snake).sides_with(food) > 0)
+    .map(food => food.name)
+    .join(" and ")
 }

@@ -25,7 +25,7 @@ test "a needed snake's step says why the other eaters won't do" {
   expect step_for(breakfast(["fish figs", "fish figs", "figs fish fish"]), everyone)
     == "Audrey and Beryl are attached, or Cynthia couldn't be tasting fish on both sides."
   expect step_for(breakfast(["fish figs", "fish figs figs", "eggs fish"]), [0])
-    == "Audrey is attached, or Cynthia couldn't be tasting fish. Beryl ate fish too, but named both tastes, and neither is Cynthia's eggs."
+    == "Audrey is attached, or Cynthia couldn't be tasting fish. Beryl ate fish too, but tastes only figs, and Cynthia ate eggs."
 
   evidence = breakfast(["fish figs", "fish figs", "eggs fish"])
   expect step_for(evidence.with_olive(Olive { eater: 1, objectors: [5, 6] }), [0])
