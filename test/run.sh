@@ -10,3 +10,12 @@ for seed in 0 -1 9223372036854775807 -9223372036854775808; do
   test -s first
   cmp first second
 done
+
+# With no seed, it chooses one and says which.
+"$PROGRAM" < /dev/null > first
+seed=$(sed -n '1s/.*(seed \([0-9]*\))/\1/p' first)
+"$PROGRAM" --seed "$seed" < /dev/null | cmp - first
+
+# A very long line is just another line that isn't understood.
+{ head -c 10000000 /dev/zero | tr '\0' s; printf '\r\nname h\r\n'; } | "$PROGRAM" --seed 7 > out
+grep -q 'you are right' out

@@ -1,0 +1,97 @@
+#!/usr/bin/env python3
+# Plays the built program, $PROGRAM, knowing only what it prints. The olives go where the hints say,
+# and a search written from the spec's words decides whom to name.
+import os
+import re
+import subprocess
+import sys
+
+SEEDS = range(int(sys.argv[1]) if len(sys.argv) > 1 else 100)
+
+
+class Morning:
+    def __init__(self, seed):
+        command = [os.environ["PROGRAM"], "--seed", str(seed)]
+        self.process = subprocess.Popen(command, stdin=subprocess.PIPE, stdout=subprocess.PIPE, text=True)
+        self.listen()
+
+    def listen(self):
+        text = ""
+        for line in self.process.stdout:
+            if line.endswith(("What now?\n", "will you name?\n")):
+                break
+            text += line
+        return text
+
+    def say(self, line):
+        print(line, file=self.process.stdin, flush=True)
+        return self.listen()
+
+
+def rings(dishes, tastes):
+    """Yields each ring of eleven in which every snake's complaints are true."""
+
+    def is_truthful(left, snake, right):
+        sides = [dishes[left], dishes[right]]
+        return all(tastes[snake].count(food) <= sides.count(food) for food in tastes[snake])
+
+    def grow(chain):
+        if len(chain) == 11:
+            if is_truthful(*chain[-2:], chain[0]) and is_truthful(chain[-1], *chain[:2]):
+                yield chain
+            return
+        for snake in dishes:
+            if snake > chain[0] and snake not in chain and (len(chain) < 2 or is_truthful(*chain[-2:], snake)):
+                yield from grow(chain + [snake])
+
+    for first in sorted(dishes)[:2]:
+        yield from grow([first])
+
+
+def neighbors(ring, snake):
+    if snake not in ring:
+        return set()
+    at = ring.index(snake)
+    return {ring[at - 1], ring[(at + 1) % 11]}
+
+
+def play(seed):
+    morning = Morning(seed)
+    rows = re.findall(r"^  ([a-z]+) +(\w+) +(\w+) and (\S+)$", morning.say("notes"), re.M)
+    dishes = {snake: dish for dish, snake, _, _ in rows}
+    tastes = {snake: [food for food in foods if food != "?"] for _, snake, *foods in rows}
+    assert len(dishes) == 12
+    possible = list(rings(dishes, tastes))
+
+    def strangers():
+        return {snake for ring in possible for snake in dishes if snake not in ring}
+
+    assert len(strangers()) == 6, "breakfast should leave something for the olives to do"
+
+    olives = 0
+    for _ in range(20):
+        hint = " ".join(morning.say("hint").split())
+        if "That leaves only" in hint:
+            break
+        if advice := re.search(r"Give (\w+) an olive", hint):
+            olives += 1
+            objectors = set(re.findall(r'^  (\w+): "', morning.say(f"olive {advice[1]}"), re.M))
+            possible = [ring for ring in possible if neighbors(ring, advice[1]) == objectors & set(ring)]
+
+    assert olives <= 3 and len(strangers()) == 1, "three olives should leave one answer"
+    ending = morning.say(f"name {strangers().pop()}")
+    assert morning.process.wait() == 0
+    assert "you are right" in ending and "enough to be sure" in " ".join(ending.split())
+
+    top, bottom = (re.findall(r"\w+", line) for line in ending.splitlines() if "---" in line)
+    drawn = top + bottom[::-1]
+    at = drawn.index(min(drawn))
+    assert drawn[at:] + drawn[:at] in possible, "the ring that's drawn should fit all that was said"
+
+
+for seed in SEEDS:
+    try:
+        play(seed)
+    except AssertionError:
+        print(f"seed {seed} failed")
+        raise
