@@ -39,13 +39,9 @@ proof fn no_olive_clears(ring: Ring, olive: Olive) {
     prove every snake: Snake {
       (snake != ring.stranger() and olive.objectors.has(snake))
         == (snake == ring.left(olive.eater) or snake == ring.right(olive.eater))
-    } by {
-      tasting_goes_both_ways(ring, snake, olive.eater)
     }
   } else {
-    prove every snake: Snake { not ring.tastes(snake, olive.eater) } by {
-      nobody_tastes_the_stranger(ring, snake)
-    }
+    prove every snake: Snake { not ring.tastes(snake, olive.eater) }
   }
 }
 
@@ -53,11 +49,6 @@ proof fn neighbors_could_be(ring: Ring, evidence: Evidence, a: Snake, b: Snake) 
   require is_honest(ring, evidence), ring.tastes(a, b)
 
   claim could_be_neighbors(evidence, a, b) and b != ring.stranger()
-
-  tasting_goes_both_ways(ring, a, b)
-  has_two_neighbors(ring, a)
-  prove obstacle(evidence, a, b) is none
-  prove obstacle(evidence, b, a) is none
 }
 
 proof fn nobody_needs(ring: Ring, evidence: Evidence, taster: Snake, food: Food) {
