@@ -15,3 +15,16 @@
 5. Manner never gives the stranger away: not its name, face, color, grudges or place in the quarrel.
 6. I never lose an olive or the game to a line that wasn't understood.
 7. The same seed and the same commands give the same morning.
+
+## Other rules that a player would notice
+- Everyone's dish is in plain view. Four snakes name both of their tastes and eight name one, and the
+  stranger may be of either kind.
+- A real snake that says nothing about an olive didn't taste it. At breakfast, silence proves nothing.
+- The stranger pretends to taste about one olive in three, and never its own. The seed decides which.
+- A snake can't have a second olive, since it would tell nothing new.
+- Any start of a name will do, in any case. A name by itself neither feeds nor accuses.
+- Hints are free, and use only what the player has heard.
+- The ending follows the player's olives for as long as they were sure to work, and then says what
+  better ones would have shown. Its last line says whether a right name was certain or lucky.
+- Quitting, or the end of input, doesn't give the answer away.
+- The exit code is 0 however the game ends, and 2 for a wrong option or input that can't be read.
