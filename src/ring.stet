@@ -10,11 +10,25 @@ pub type Ring { order: [Snake; snake_count], places: [Snake; snake_count] }
 
 // Returns none unless `order` has every snake once. The last one is the stranger.
 pub fn Ring.of(order: [Snake]) -> Ring? {
+  claim (result is not none) == (order.size == snake_count and order.all_distinct(snake => snake))
+  claim if result is some(ring) { ring.order[..] == order }
+
   if order.size != snake_count { return none }
   var snakes = everyone, places = everyone
   for place, snake in order {
+    invariant every done in 0..place { snakes[done] == order[done] }
+    invariant if order.all_distinct(each => each) {
+      every done in 0..place { places[order[done]] == done }
+    }
+
     snakes[place] = snake
     places[snake] = place
+  }
+
+  prove if order.all_distinct(snake => snake) {
+    every snake: Snake { order.has(snake) }
+  } by {
+    pigeonhole_in_range(order, snake => snake, 0, snake_count)
   }
 
   if not everyone.all(n => snakes[places[n]] == n and places[snakes[n]] == n) { return none }
@@ -35,6 +49,11 @@ pub fn Ring.left(self, snake: Snake) -> Snake {
 pub fn Ring.right(self, snake: Snake) -> Snake {
   place = @places[snake]
   @order[if place >= ring_size - 1 { 0 } else { place + 1 }]
+}
+
+// The snake that's this many places to the right of `start`.
+pub spec fn Ring.walk(self, start: Snake, steps: Int) -> Snake {
+  @order[(@places[start] + steps).floor_mod(ring_size)]
 }
 
 // Whether `taster` really tastes what `eater` swallows.
@@ -75,6 +94,11 @@ pub spec fn is_honest(ring: Ring, evidence: Evidence) -> Bool {
         .fit_between(evidence.dish(ring.left(snake)), evidence.dish(ring.right(snake)))
     }
   } and every olive in evidence.olives { is_honest_about(ring, olive) }
+}
+
+// Some ring that leaves this snake out fits everything that has been said.
+pub spec fn could_be_stranger(evidence: Evidence, snake: Snake) -> Bool {
+  any ring: Ring { ring.stranger() == snake and is_honest(ring, evidence) }
 }
 
 // Who objects when `eater` swallows an olive. They're listed by number, so that their order

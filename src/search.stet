@@ -1,13 +1,20 @@
 // Tries every way to lay the snakes in a ring. This finds all that follows from the evidence, where
 // the reasoning module finds only what can be put in a sentence or two.
+part search_proof
+
 import ./evidence { Evidence, Olive, Snake, everyone }
-import ./reasoning { could_be_neighbors, suspects }
-import ./ring { Ring, is_honest, is_honest_about, ring_size }
+import ./reasoning { could_be_neighbors, neighbors_could_be, suspects }
+import ./ring { Ring, could_be_stranger, has_two_neighbors, is_honest, is_honest_about, ring_size }
 
 // Returns a ring in which nobody but `stranger` has lied, or none if there isn't one. If there are
 // several, the order of `snakes`, which lists them all, decides which is found.
 pub fn ring_without(evidence: Evidence, stranger: Snake, snakes: [Snake]) -> Ring? {
-  claim if result is some(ring) { is_honest(ring, evidence) }
+  proved require every snake: Snake { snakes.has(snake) }
+
+  claim never panics except ["deep recursion"]
+  claim terminates
+  claim if result is some(ring) { ring.stranger() == stranger and is_honest(ring, evidence) }
+  claim (result is not none) == could_be_stranger(evidence, stranger)
 
   members = snakes.filter(snake => snake != stranger)
   var chain: List<Snake> = [members[0]]
@@ -16,6 +23,8 @@ pub fn ring_without(evidence: Evidence, stranger: Snake, snakes: [Snake]) -> Rin
 
 // Everyone who could be the stranger, however clever the player is.
 pub fn possible_strangers(evidence: Evidence) -> List<Snake> {
+  claim every snake: Snake { result.has(snake) == could_be_stranger(evidence, snake) }
+
   suspects(evidence).filter(snake => ring_without(evidence, snake, everyone) is not none)
 }
 
@@ -25,14 +34,39 @@ fn close_chain(
   stranger: Snake,
   edit chain: List<Snake>,
 ) -> Ring? {
-  claim if result is some(ring) { is_honest(ring, evidence) }
+  proved require every snake: Snake { members.has(snake) == (snake != stranger) }
+  proved require 1 <= chain.size <= ring_size
+  proved require chain.all_distinct(snake => snake) and not chain.has(stranger)
+  decreases ring_size - chain.size
+
+  // A failed search leaves the chain as it was, and has ruled out every ring that begins with it.
+  claim if result is some(ring) {
+    ring.stranger() == stranger and is_honest(ring, evidence)
+  } else {
+    chain == old chain and is_dead_end(evidence, stranger, old chain)
+  }
 
   if chain.size == ring_size {
     ring = Ring.of(chain + [stranger]) else panic("the chain has each member once")
+    prove every other: Ring {
+      if other.stranger() == stranger and is_honest(other, evidence) and runs_along(other, chain) {
+        is_honest(ring, evidence)
+      }
+    } by {
+      turning_keeps_honesty(other, ring, evidence, chain)
+    }
+
     return if explains(ring, evidence) { ring } else { none }
   }
 
-  for next in members {
+  for at, next in members {
+    invariant chain == old chain
+    invariant every ring: Ring {
+      if ring.stranger() == stranger and is_honest(ring, evidence) and runs_along(ring, chain) {
+        not members[..at].has(ring.walk(chain[0], chain.size))
+      }
+    }
+
     if not can_extend(evidence, chain, next) { continue }
     chain.push(next)
     if close_chain(evidence, members, stranger, edit chain) is some(ring) { return ring }
@@ -43,6 +77,18 @@ fn close_chain(
 }
 
 fn can_extend(evidence: Evidence, chain: [Snake], next: Snake) -> Bool {
+  // It never cuts off a ring that fits the evidence.
+  claim every ring: Ring {
+    if is_honest(ring, evidence)
+        and runs_along(ring, chain)
+        and chain.size < ring_size
+        and next == ring.walk(chain[0], chain.size) {
+      result
+    }
+  } by {
+    next_fits(ring, evidence, chain)
+  }
+
   last = chain[chain.size - 1]
   if chain.has(next) or not could_be_neighbors(evidence, last, next) { return false }
   before = chain.get(chain.size - 2) else return true

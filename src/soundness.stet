@@ -45,7 +45,7 @@ proof fn no_olive_clears(ring: Ring, olive: Olive) {
   }
 }
 
-proof fn neighbors_could_be(ring: Ring, evidence: Evidence, a: Snake, b: Snake) {
+pub proof fn neighbors_could_be(ring: Ring, evidence: Evidence, a: Snake, b: Snake) {
   require is_honest(ring, evidence), ring.tastes(a, b)
 
   claim could_be_neighbors(evidence, a, b) and b != ring.stranger()

@@ -1,0 +1,43 @@
+// The proof that the search misses no ring.
+part of search
+
+// The chain goes rightward around this ring, from any of its members.
+spec fn runs_along(ring: Ring, chain: [Snake]) -> Bool {
+  chain.size > 0
+    and chain[0] != ring.stranger()
+    and every at, snake in chain { snake == ring.walk(chain[0], at) }
+}
+
+spec fn is_dead_end(evidence: Evidence, stranger: Snake, chain: [Snake]) -> Bool {
+  every ring: Ring {
+    not (ring.stranger() == stranger and is_honest(ring, evidence) and runs_along(ring, chain))
+  }
+}
+
+proof fn next_fits(ring: Ring, evidence: Evidence, chain: [Snake]) {
+  require is_honest(ring, evidence), runs_along(ring, chain), chain.size < ring_size
+
+  spec next = ring.walk(chain[0], chain.size)
+  spec last = chain[chain.size - 1]
+  claim not chain.has(next) and could_be_neighbors(evidence, last, next)
+  claim if chain.size >= 2 {
+    evidence.tastes(last).fit_between(evidence.dish(chain[chain.size - 2]), evidence.dish(next))
+  }
+
+  prove last != ring.stranger() and next == ring.right(last)
+  prove if chain.size >= 2 { chain[chain.size - 2] == ring.left(last) }
+  neighbors_could_be(ring, evidence, last, next)
+}
+
+proof fn turning_keeps_honesty(ring: Ring, turned: Ring, evidence: Evidence, chain: [Snake]) {
+  require is_honest(ring, evidence), runs_along(ring, chain)
+  require turned.members() == chain, turned.stranger() == ring.stranger()
+
+  claim is_honest(turned, evidence)
+
+  prove every snake: Snake {
+    if snake != ring.stranger() {
+      turned.left(snake) == ring.left(snake) and turned.right(snake) == ring.right(snake)
+    }
+  }
+}
