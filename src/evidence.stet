@@ -54,6 +54,11 @@ pub fn Evidence.with_olive(self, take olive: Olive) -> Evidence {
   Evidence { reports: @reports, olives: @olives + [olive] }
 }
 
+// This is the same breakfast as `earlier`, with all of its olives and perhaps some more.
+pub spec fn Evidence.adds_to(self, earlier: Evidence) -> Bool {
+  @reports == earlier.reports and earlier.olives.is_prefix_of(@olives)
+}
+
 expect Tastes.one(:figs).fit_between(:fish, :figs)
 expect not Tastes.one(:figs).fit_between(:fish, :eggs)
 expect Tastes.both(:figs, :fish).fit_between(:fish, :figs)

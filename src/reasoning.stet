@@ -1,7 +1,8 @@
 // The steps of reasoning that a player can take. Each supposes that one snake is the stranger, so
 // that all the others tell the truth, and finds something that couldn't then be so.
-part soundness
+part soundness, progress
 
+import ./counting { stricter_keeps_fewer }
 import ./evidence { Evidence, Food, Olive, Snake, everyone }
 import ./ring {
   Ring, has_two_neighbors, is_honest, is_honest_about, nobody_tastes_the_stranger,
@@ -77,6 +78,8 @@ pub fn reason_to_clear(evidence: Evidence, suspect: Snake) -> Reason? {
     if is_honest(ring, evidence) and suspect == ring.stranger() { result is none }
   }
 
+  claim (result is none) == no_reason_applies(evidence, suspect)
+
   prove every ring: Ring {
     if is_honest(ring, evidence) and suspect == ring.stranger() {
       no_reason_applies(evidence, suspect)
@@ -106,6 +109,8 @@ pub fn suspects(evidence: Evidence) -> List<Snake> {
   claim every ring: Ring {
     if is_honest(ring, evidence) { result.has(ring.stranger()) }
   }
+
+  claim never panics
 
   everyone.filter(snake => reason_to_clear(evidence, snake) is none)
 }
