@@ -59,6 +59,11 @@ pub spec fn Evidence.adds_to(self, earlier: Evidence) -> Bool {
   @reports == earlier.reports and earlier.olives.is_prefix_of(@olives)
 }
 
+// This is `earlier` with just this olive added.
+pub spec fn Evidence.is_after(self, earlier: Evidence, olive: Olive) -> Bool {
+  @reports == earlier.reports and @olives == earlier.olives + [olive]
+}
+
 expect Tastes.one(:figs).fit_between(:fish, :figs)
 expect not Tastes.one(:figs).fit_between(:fish, :eggs)
 expect Tastes.both(:figs, :fish).fit_between(:fish, :figs)

@@ -1,46 +1,184 @@
 // Chooses who should get an olive. It sees only the evidence, so a player could choose as well.
+part plan_proof
+
 import ./evidence { Evidence, Olive, Snake, everyone }
-import ./reasoning { could_be_neighbors, suspects }
+import ./reasoning {
+  could_be_neighbors, fed_suspect_is_alone, neighbors_could_be, objection_clears_eater, suspects,
+  suspects_only_shrink,
+}
+import ./ring { Ring, could_answer, has_two_neighbors, is_honest, tasting_goes_both_ways }
+
+// The promise to the player. Reasoning leaves one suspect, or will once these olives are well
+// spent.
+pub spec fn is_solvable(evidence: Evidence, olives: Int) -> Bool {
+  decreases (max(olives, 0), 1)
+
+  suspects(evidence).size <= 1 or any eater: Snake { needs_no_luck(evidence, eater, olives) }
+}
+
+// The first olive can go to `eater`, whichever ring is the true one and whether or not the stranger
+// bluffs. The eater is chosen before the ring is, so the choice can't depend on the secret.
+pub spec fn needs_no_luck(evidence: Evidence, eater: Snake, olives: Int) -> Bool {
+  decreases (max(olives, 0), 0)
+
+  olives > 0 and not evidence.has_had_olive(eater) and every ring: Ring {
+    every olive: Olive {
+      every later: Evidence {
+        if is_honest(ring, evidence)
+            and olive.eater == eater
+            and could_answer(ring, olive)
+            and later.is_after(evidence, olive) {
+          is_solvable(later, olives - 1)
+        }
+      }
+    }
+  }
+}
 
 // Whether this many olives are sure to leave one suspect, whoever objects to them.
 pub fn can_settle(evidence: Evidence, olives: Size) -> Bool {
+  decreases (olives, 2)
+
+  claim never panics except ["deep recursion"]
+  claim terminates
+  claim result == has_plan(evidence, olives)
+  claim if result { is_solvable(evidence, olives) } by { plan_is_solution(evidence, olives) }
+
   // An olive given to a suspect either exposes it or clears it, and the last suspect needs none.
   suspects(evidence).size <= olives + 1 or best_eater(evidence, olives) is not none
 }
 
 // Returns who should get the next of these olives, or none if every choice would need luck.
 pub fn best_eater(evidence: Evidence, olives: Size) -> Snake? {
+  decreases (olives, 1)
+
+  claim every eater: Snake {
+    if result == eater { needs_no_luck(evidence, eater, olives) }
+  } by {
+    planned_needs_no_luck(evidence, eater, olives)
+  }
+
+  claim if result is some(eater) {
+    is_planned(evidence, eater, olives)
+  } else {
+    every eater: Snake { not is_planned(evidence, eater, olives) }
+  }
+
   if olives == 0 { return none }
 
   // Suspects come first, since an olive that's given to one is never wasted.
   in_doubt = suspects(evidence)
-  for eater in in_doubt + everyone.filter(snake => not in_doubt.has(snake)) {
-    if evidence.has_had_olive(eater) { continue }
-    outcomes = possible_outcomes(evidence, eater, in_doubt)
-    if outcomes.all(olive => can_settle(evidence.with_olive(olive), olives - 1)) { return eater }
+  eaters = in_doubt + everyone.filter(snake => not in_doubt.has(snake))
+  prove every snake: Snake { eaters.has(snake) }
+  for at, eater in eaters {
+    invariant every tried in eaters[..at] { not is_planned(evidence, tried, olives) }
+
+    if is_sure(evidence, eater, in_doubt, olives) { return eater }
   }
 
   none
 }
 
-// Any two snakes that could be the eater's neighbors may object, and any suspect may join in.
-// Silence is left out, since it settles the matter.
-fn possible_outcomes(evidence: Evidence, eater: Snake, in_doubt: [Snake]) -> List<Olive> {
-  nearby = everyone.filter(snake => could_be_neighbors(evidence, eater, snake))
-  var outcomes = List<Olive>()
-  for at, left in nearby {
-    for right in nearby[at + 1..] {
-      if not evidence.tastes(eater).fit_between(evidence.dish(left), evidence.dish(right)) {
-        continue
-      }
+// Whether these olives settle the matter, whoever objects, if `eater` gets the first.
+fn is_sure(evidence: Evidence, eater: Snake, in_doubt: [Snake], olives: Size) -> Bool {
+  proved require olives > 0 and in_doubt == suspects(evidence)
+  decreases (olives, 0)
 
-      outcomes.push(Olive { eater, objectors: [left, right] })
-      for bluffer in in_doubt {
-        if [eater, left, right].has(bluffer) { continue }
-        outcomes.push(Olive { eater, objectors: [left, right, bluffer].sorted() })
-      }
+  claim result == is_planned(evidence, eater, olives)
+
+  if evidence.has_had_olive(eater) { return false }
+  outcomes = possible_outcomes(evidence, eater, in_doubt)
+  for at, olive in outcomes {
+    invariant every done in outcomes[..at] { has_plan_after(evidence, done, olives - 1) }
+
+    later = evidence.with_olive(olive)
+    prove later.is_after(evidence, olive)
+    prove every other: Evidence {
+      if other.is_after(evidence, olive) { identical(other, later) }
+    }
+
+    prove olive.eater == eater and is_foreseen(evidence, olive, suspects(evidence))
+    if not can_settle(later, olives - 1) {
+      prove not has_plan_after(evidence, olive, olives - 1)
+      return false
     }
   }
 
+  true
+}
+
+// Any two snakes that could be the eater's neighbors may object, and any suspect may join in.
+// Silence is left out, since it settles the matter.
+fn possible_outcomes(evidence: Evidence, eater: Snake, in_doubt: [Snake]) -> List<Olive> {
+  claim every olive: Olive {
+    result.has(olive) == (olive.eater == eater and is_foreseen(evidence, olive, in_doubt))
+  }
+
+  pairs = possible_neighbors(evidence, eater)
+  var outcomes = List<Olive>()
+  for at, (left, right) in pairs {
+    invariant every olive: Olive {
+      outcomes.has(olive)
+        == (olive.eater == eater
+          and any pair in pairs[..at] { is_answer_of(olive, pair.0, pair.1, in_doubt) })
+    }
+
+    prove could_flank(evidence, eater, left, right)
+    add_answers(edit outcomes, eater, left, right, in_doubt)
+  }
+
   outcomes
+}
+
+fn possible_neighbors(evidence: Evidence, eater: Snake) -> List<(Snake, Snake)> {
+  claim every a: Snake {
+    every b: Snake { result.has((a, b)) == could_flank(evidence, eater, a, b) }
+  }
+
+  nearby = everyone.filter(snake => could_be_neighbors(evidence, eater, snake))
+  var pairs = List<(Snake, Snake)>()
+  for at, left in nearby {
+    invariant every a: Snake {
+      every b: Snake {
+        pairs.has((a, b)) == (nearby[..at].has(a) and could_flank(evidence, eater, a, b))
+      }
+    }
+
+    rights = nearby.filter(
+      right => left < right
+        and evidence.tastes(eater).fit_between(evidence.dish(left), evidence.dish(right))
+    )
+    pairs.append(rights.map(right => (left, right)))
+  }
+
+  pairs
+}
+
+// Adds what the player might hear if the eater lies between these two.
+fn add_answers(
+  edit outcomes: List<Olive>,
+  eater: Snake,
+  left: Snake,
+  right: Snake,
+  in_doubt: [Snake],
+) {
+  proved require left < right
+
+  claim every olive: Olive {
+    outcomes.has(olive)
+      == ((old outcomes).has(olive)
+        or (olive.eater == eater and is_answer_of(olive, left, right, in_doubt)))
+  }
+
+  outcomes.push(Olive { eater, objectors: [left, right] })
+  for at, bluffer in in_doubt {
+    invariant every olive: Olive {
+      outcomes.has(olive)
+        == ((old outcomes).has(olive)
+          or (olive.eater == eater and is_answer_of(olive, left, right, in_doubt[..at])))
+    }
+
+    if [eater, left, right].has(bluffer) { continue }
+    outcomes.push(Olive { eater, objectors: [left, right, bluffer].sorted() })
+  }
 }

@@ -101,10 +101,18 @@ pub spec fn could_be_stranger(evidence: Evidence, snake: Snake) -> Bool {
   any ring: Ring { ring.stranger() == snake and is_honest(ring, evidence) }
 }
 
+// This ring could answer an olive so, with or without a bluff. The objectors are in order, and the
+// stranger doesn't object to its own olive.
+pub spec fn could_answer(ring: Ring, olive: Olive) -> Bool {
+  is_honest_about(ring, olive)
+    and olive.objectors.strictly_sorted((a, b) => a < b)
+    and not olive.objectors.has(olive.eater)
+}
+
 // Who objects when `eater` swallows an olive. They're listed by number, so that their order
 // doesn't tell a bluff from a real complaint.
 pub fn Ring.hear_olive(self, eater: Snake, stranger_bluffs: Bool) -> Olive {
-  claim result.eater == eater and is_honest_about(self, result)
+  claim result.eater == eater and could_answer(self, result)
   claim if eater == @stranger() { result.objectors.is_empty() }
 
   is_bluffing = stranger_bluffs and eater != @stranger()
