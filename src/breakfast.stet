@@ -1,9 +1,9 @@
 // Makes up a breakfast that's worth solving. It doesn't say who the stranger is.
 import random { Rng }
 import ./evidence { Evidence, Food, Report, Tastes, everyone, snake_count }
-import ./plan { can_settle }
+import ./plan { can_settle, has_plan, is_solvable }
 import ./reasoning { suspects }
-import ./ring { ring_size }
+import ./ring { could_be_stranger, ring_size }
 import ./search { possible_strangers }
 
 pub const olive_count = 3
@@ -17,21 +17,33 @@ const servings_of_each_food = 3
 // With more snakes than this naming both of their tastes, breakfast seldom leaves six suspects.
 const full_report_count = 4
 
+// Plain reasoning leaves six suspects, each of whom really could be the stranger, and the olives
+// are sure to find out which. The planner knows how, so the hints and the ending can show it.
+pub spec fn is_fair(breakfast: Evidence) -> Bool {
+  breakfast.olives.is_empty()
+    and suspects(breakfast).size == suspect_count
+    and every snake in suspects(breakfast) { could_be_stranger(breakfast, snake) }
+    and is_solvable(breakfast, olive_count)
+    and has_plan(breakfast, olive_count)
+}
+
 // About one draft in a hundred is fair, so this doesn't take long.
 pub fn serve(edit rng: Rng) -> Evidence {
-  claim result.olives.is_empty() and is_fair(result)
+  claim never panics except ["deep recursion"]
+  claim is_fair(result)
 
   loop {
     breakfast = Evidence { reports: draft(edit rng) }
-    if is_fair(breakfast) { return breakfast }
+    if is_worth_serving(breakfast) { return breakfast }
   }
 }
 
-// Plain reasoning leaves six suspects, each of whom really could be the stranger, and the olives
-// are sure to find out which.
-pub fn is_fair(breakfast: Evidence) -> Bool {
-  suspects(breakfast).size == suspect_count
-    and possible_strangers(breakfast).size == suspect_count
+fn is_worth_serving(breakfast: Evidence) -> Bool {
+  claim if result and breakfast.olives.is_empty() { is_fair(breakfast) }
+
+  in_doubt = suspects(breakfast)
+  in_doubt.size == suspect_count
+    and possible_strangers(breakfast) == in_doubt
     and can_settle(breakfast, olive_count)
 }
 

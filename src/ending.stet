@@ -70,7 +70,7 @@ fn write_solution(edit page: Page, cast: Cast, ending: Ending) {
   page.line("HOW IT COULD BE KNOWN")
   page.gap()
   page.paragraph("{method} From breakfast alone:")
-  var known = Evidence { reports: ending.solution.reports }, in_doubt = copy everyone[..]
+  var known = ending.solution.at_breakfast(), in_doubt = copy everyone[..]
   write_steps(edit page, cast, known, edit in_doubt)
 
   for olive in ending.solution.olives {

@@ -50,6 +50,9 @@ pub fn Evidence.has_had_olive(self, snake: Snake) -> Bool {
   @olives.any(olive => olive.eater == snake)
 }
 
+// What was known before any olive.
+pub fn Evidence.at_breakfast(self) -> Evidence { Evidence { reports: @reports } }
+
 pub fn Evidence.with_olive(self, take olive: Olive) -> Evidence {
   Evidence { reports: @reports, olives: @olives + [olive] }
 }

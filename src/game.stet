@@ -1,11 +1,11 @@
 // One morning's game. The ring is private, so nothing that's printed can depend on who the stranger
 // is, except through an olive, until the player names a snake and the game is over.
 import random
-import ./breakfast { olive_count, serve }
+import ./breakfast { is_fair, olive_count, serve }
 import ./evidence { Evidence, Olive, Snake, everyone }
-import ./plan { best_eater, can_settle }
+import ./plan { best_eater, can_settle, has_plan, plan_has_next_olive, plan_survives_olive }
 import ./reasoning { suspects }
-import ./ring { Ring, is_honest }
+import ./ring { Ring, could_answer, is_honest }
 import ./search { ring_without }
 
 // The stranger objects to about one olive in three.
@@ -19,6 +19,12 @@ pub unique type Game {
   // No real snake has ever lied, at breakfast or about an olive.
   claim is_honest(@ring, @evidence)
   claim @evidence.olives.size <= olive_count
+  // Nobody has objected to the stranger's olive, not even the stranger.
+  claim every olive in @evidence.olives {
+    if olive.eater == @ring.stranger() { olive.objectors.is_empty() }
+  }
+  // Whoever the stranger is, the player could have found it without luck.
+  claim is_fair(@evidence.at_breakfast())
 
 pub type Refusal = no_olives_left | has_had_one
 
@@ -32,7 +38,8 @@ pub data Ending {
 // The stranger is drawn only after breakfast is fixed, from all who could be. So no habit of the
 // snakes' reports, such as how many tastes they name, makes one suspect likelier than another.
 pub fn Game.deal(seed: Int) -> Game {
-  claim result.evidence.olives.is_empty()
+  claim never panics except ["deep recursion"]
+  claim is_fair(result.evidence)
 
   var rng = random.new(seed)
   evidence = serve(edit rng)
@@ -59,6 +66,8 @@ pub fn Game.give_olive(edit self, eater: Snake) -> Olive {
     result.eater == eater and @evidence.olives == (old @evidence).olives + [result]
   }
 
+  // It's one of the answers that `is_solvable` ranges over.
+  claim if succeeds { could_answer(@ring, result) }
   claim @ring == old @ring and @evidence.reports == (old @evidence).reports
 
   if @olives_left() == 0 { fail Refusal.no_olives_left }
@@ -69,6 +78,8 @@ pub fn Game.give_olive(edit self, eater: Snake) -> Olive {
 }
 
 pub fn Game.name(take self, named: Snake) -> Ending {
+  claim never panics except ["deep recursion"]
+  claim terminates
   claim result.named == named and result.ring == old @ring and result.evidence == old @evidence
   claim result.solution.reports == result.evidence.reports
   claim is_honest(result.ring, result.solution) and result.solution.olives.size <= olive_count
@@ -84,13 +95,29 @@ fn Game.solution(self) -> Evidence {
 
   var solution = copy @evidence
   while not can_settle(solution, olive_count - solution.olives.size) {
+    invariant @evidence.adds_to(solution)
+    decreases solution.olives.size
+
+    prove if solution.olives.is_empty() { identical(solution, @evidence.at_breakfast()) }
     _ = solution.olives.pop() else panic("breakfast was fair")
   }
 
   while suspects(solution).size > 1 {
-    eater = best_eater(solution, olive_count - solution.olives.size)
-      else panic("the plan is sure to work")
+    invariant has_plan(solution, olive_count - solution.olives.size)
+    decreases olive_count - solution.olives.size
+
+    olives_left = olive_count - solution.olives.size
+    proof plan_has_next_olive(solution, olives_left)
+    eater = best_eater(solution, olives_left) else panic("the plan is sure to work")
+    spec before = solution
     solution.olives.push(@hear_olive(eater))
+    proof plan_survives_olive(
+      @ring,
+      before,
+      solution.olives[before.olives.size],
+      solution,
+      olives_left,
+    )
   }
 
   solution

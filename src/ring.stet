@@ -118,5 +118,10 @@ pub fn Ring.hear_olive(self, eater: Snake, stranger_bluffs: Bool) -> Olive {
   is_bluffing = stranger_bluffs and eater != @stranger()
   objectors =
     everyone.filter(snake => @tastes(snake, eater) or (is_bluffing and snake == @stranger()))
+  prove if objectors.size > 0 { eater != @stranger() } by {
+    nobody_tastes_the_stranger(self, objectors[0])
+    prove @tastes(objectors[0], eater) or is_bluffing
+  }
+
   Olive { eater, objectors }
 }
