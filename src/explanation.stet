@@ -1,15 +1,62 @@
 // Puts the steps of reasoning into sentences.
 import ./cast { Cast }
 import ./evidence { Evidence, Food, Olive, Snake, everyone }
-import ./reasoning { Reason, dependents, obstacle, reason_to_clear }
+import ./reasoning {
+  Reason, dependents, has_only_suspects, keeps_suspects, obstacle, reason_applies, reason_to_clear,
+  suspects,
+}
+import ./ring { Ring, is_honest }
 
 pub const method: Str = "To clear a snake, suppose that it's the stranger. Then the other eleven are all telling the truth, and none of them tastes its dish."
 
+data Step { cleared: List<Snake>, reason: Reason }
+
 // Clears one or more of the snakes in doubt, and says why. Returns none if it can't clear any.
 pub fn next_step(cast: Cast, evidence: Evidence, edit in_doubt: List<Snake>) -> Text? {
+  // Whichever ring is the true one, its stranger stays in doubt.
+  claim every ring: Ring {
+    if is_honest(ring, evidence) and (old in_doubt).has(ring.stranger()) {
+      in_doubt.has(ring.stranger())
+    }
+  }
+
+  claim if keeps_suspects(old in_doubt, evidence) { keeps_suspects(in_doubt, evidence) }
+  claim every snake in in_doubt { (old in_doubt).has(snake) }
+  claim (result is none) == has_only_suspects(old in_doubt, evidence)
+  claim if result is none { in_doubt == old in_doubt } else { in_doubt.size < (old in_doubt).size }
+
+  Step { cleared, reason } = try easiest_step(evidence, in_doubt)
+  prove in_doubt.has(cleared[0])
+  in_doubt.retain(snake => not cleared.has(snake))
+  subject = "{cast.list(cleared)} {if cleared.size == 1 { "is" } else { "are" }} attached"
+  match reason {
+    :by_olive(olive) => "{subject}: {olive_argument(cast, olive)}"
+    :needed_by(taster, food) => "{subject}, or {need_argument(cast, evidence, taster, food)}"
+    :would_crowd(host) => "{subject}, or {crowd_argument(cast, evidence, host, cleared[0])}"
+  }
+}
+
+fn easiest_step(evidence: Evidence, in_doubt: [Snake]) -> Step? {
+  claim (result is none) == has_only_suspects(in_doubt, evidence)
+
+  // The reason that's given is true of every snake that it's given for.
+  claim if result is some(step) {
+    not step.cleared.is_empty() and every snake in step.cleared {
+      in_doubt.has(snake)
+        and not suspects(evidence).has(snake)
+        and reason_applies(evidence, snake, step.reason)
+    }
+  }
+
   reasons =
     in_doubt.filter_map(snake => reason_to_clear(evidence, snake).map(reason => (snake, reason)))
+  prove every pair in reasons {
+    in_doubt.has(pair.0) and reason_to_clear(evidence, pair.0) == pair.1
+  }
+
+  prove reasons.is_empty() == has_only_suspects(in_doubt, evidence)
   (first, reason) = try reasons.min_by(((_, each)) => difficulty(evidence, each))
+  prove reasons.has((first, reason))
 
   // Who would be crowded depends on who's left out, so that argument covers one snake at a time.
   cleared: List<Snake> = if reason is :would_crowd(_) {
@@ -18,13 +65,8 @@ pub fn next_step(cast: Cast, evidence: Evidence, edit in_doubt: List<Snake>) -> 
     reasons.filter(((_, each)) => each == reason).map(((snake, _)) => snake)
   }
 
-  in_doubt.retain(snake => not cleared.has(snake))
-  subject = "{cast.list(cleared)} {if cleared.size == 1 { "is" } else { "are" }} attached"
-  match reason {
-    :by_olive(olive) => "{subject}: {olive_argument(cast, olive)}"
-    :needed_by(taster, food) => "{subject}, or {need_argument(cast, evidence, taster, food)}"
-    :would_crowd(host) => "{subject}, or {crowd_argument(cast, evidence, host, first)}"
-  }
+  prove every snake in cleared { reasons.has((snake, reason)) }
+  Step { cleared, reason }
 }
 
 // The easiest steps are told first.

@@ -5,8 +5,9 @@ import ./evidence { Evidence, Snake, everyone }
 import ./explanation { method, next_step }
 import ./page { Page }
 import ./plan { best_eater }
+import ./reasoning { has_only_suspects, keeps_suspects }
 
-pub type Hints { in_doubt: List<Snake> }
+pub type Hints { pub readonly in_doubt: List<Snake> }
 
 pub fn Hints.new() -> Hints { Hints { in_doubt: copy everyone[..] } }
 
@@ -17,6 +18,10 @@ pub fn Hints.write_next(
   evidence: Evidence,
   olives_left: Size,
 ) {
+  proved require keeps_suspects(@in_doubt, evidence)
+
+  claim keeps_suspects(@in_doubt, evidence)
+
   preface = if @in_doubt.size == everyone.size { "{method} " } else { "" }
   thought =
     next_step(cast, evidence, edit @in_doubt) else advice(cast, evidence, @in_doubt, olives_left)
@@ -24,6 +29,9 @@ pub fn Hints.write_next(
 }
 
 fn advice(cast: Cast, evidence: Evidence, in_doubt: [Snake], olives_left: Size) -> Text {
+  // Those whom Medusa says are left are exactly the suspects, so a last one is the stranger.
+  proved require keeps_suspects(in_doubt, evidence) and has_only_suspects(in_doubt, evidence)
+
   if in_doubt.size == 1 {
     return "That leaves only {cast.list(in_doubt)}. You say it. I can't."
   }

@@ -10,6 +10,7 @@ import ./game { Game }
 import ./hints { Hints }
 import ./page { Page }
 import ./quarrel { write_olive }
+import ./reasoning { keeps_suspects, suspects, suspects_only_shrink }
 import ./scenes
 
 // A seed that's chosen for the player is short enough to tell a friend.
@@ -28,6 +29,10 @@ fn print(page: Page, cast: Cast) {
 }
 
 fn offer_olive(edit page: Page, cast: Cast, edit game: Game, eater: Snake) {
+  claim every snake in suspects(game.evidence) { suspects((old game).evidence).has(snake) } by {
+    suspects_only_shrink((old game).evidence, game.evidence)
+  }
+
   earlier = game.evidence.olives.size
   olive = game.give_olive(eater) catch refusal {
     return page.paragraph(scenes.refusal_text(cast, refusal, eater))
@@ -40,6 +45,8 @@ fn play(seed: Int, cast: Cast) {
   var game = Game.deal(seed), hints = Hints.new(), input = io.stdin(), page = Page.new()
   scenes.write_opening(edit page, cast, game.evidence, seed)
   loop {
+    invariant keeps_suspects(hints.in_doubt, game.evidence)
+
     page.gap()
     page.line(scenes.prompt(game.olives_left()))
     print(page, cast)

@@ -71,6 +71,15 @@ fn would_crowd(evidence: Evidence, suspect: Snake, host: Snake) -> Bool {
   }
 }
 
+// This reason is a true one for clearing `suspect`.
+pub spec fn reason_applies(evidence: Evidence, suspect: Snake, reason: Reason) -> Bool {
+  match reason {
+    :by_olive(olive) => evidence.olives.has(olive) and is_cleared_by(olive, suspect)
+    :needed_by(taster, food) => is_needed(evidence, suspect, taster, food)
+    :would_crowd(host) => would_crowd(evidence, suspect, host)
+  }
+}
+
 // Returns the plainest reason why `suspect` has to be attached, or none if it's still in doubt.
 pub fn reason_to_clear(evidence: Evidence, suspect: Snake) -> Reason? {
   // Whichever ring is the true one, its stranger is never cleared.
@@ -79,6 +88,7 @@ pub fn reason_to_clear(evidence: Evidence, suspect: Snake) -> Reason? {
   }
 
   claim (result is none) == no_reason_applies(evidence, suspect)
+  claim if result is some(reason) { reason_applies(evidence, suspect, reason) }
 
   prove every ring: Ring {
     if is_honest(ring, evidence) and suspect == ring.stranger() {
@@ -113,4 +123,14 @@ pub fn suspects(evidence: Evidence) -> List<Snake> {
   claim never panics
 
   everyone.filter(snake => reason_to_clear(evidence, snake) is none)
+}
+
+// No suspect has been crossed off this list, so the stranger is still on it.
+pub spec fn keeps_suspects(in_doubt: [Snake], evidence: Evidence) -> Bool {
+  every snake in suspects(evidence) { in_doubt.has(snake) }
+}
+
+// Everyone else has been crossed off.
+pub spec fn has_only_suspects(in_doubt: [Snake], evidence: Evidence) -> Bool {
+  every snake in in_doubt { suspects(evidence).has(snake) }
 }
