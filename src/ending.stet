@@ -4,7 +4,8 @@ import ./evidence { Evidence, Snake, everyone }
 import ./explanation { method, next_step }
 import ./game { Ending }
 import ./page { Page }
-import ./reasoning { suspects }
+import ./reasoning { has_only_suspects, keeps_suspects, suspects, suspects_only_shrink }
+import ./ring { could_be_stranger }
 import ./search { possible_strangers }
 
 const parting_words: [Str; 8] = [
@@ -32,6 +33,9 @@ const afterthoughts: [Str; 4] = [
   "\"Eleven,\" says Medusa, and feels the place where it was. \"It's a little drafty.\"",
 ]
 
+// Where the player had to guess, the list is everyone else whom it might have been.
+type Verdict = certain | lucky(List<Snake>) | unlucky(List<Snake>) | careless
+
 pub fn write_ending(edit page: Page, cast: Cast, ending: Ending) {
   stranger = ending.ring.stranger()
   if ending.named == stranger {
@@ -45,36 +49,69 @@ pub fn write_ending(edit page: Page, cast: Cast, ending: Ending) {
   page.gap()
   write_ring(edit page, cast, ending)
   page.gap()
-  page.paragraph(verdict(cast, ending))
+  page.paragraph(verdict_text(cast, ending.named, judge(ending)))
 }
 
 // This tries every ring, so that a player who out-reasons the explanation isn't called lucky.
-fn verdict(cast: Cast, ending: Ending) -> Text {
-  possible = possible_strangers(ending.evidence)
-  named = cast.name(ending.named)
-  others = cast.list(possible.filter(snake => snake != ending.named), "or")
-  if ending.named != ending.ring.stranger() {
-    if possible.has(ending.named) {
-      "On what you had heard it might have been {named}, but it might have been {others}."
-    } else {
-      "You had heard enough to clear {named}, who will be bringing this up for years."
+fn judge(ending: Ending) -> Verdict {
+  claim (result is :certain | :lucky(_)) == (ending.named == ending.ring.stranger())
+  claim (result is :careless) == not could_be_stranger(ending.evidence, ending.named)
+  claim (result is :certain) == every snake: Snake {
+    could_be_stranger(ending.evidence, snake) == (snake == ending.named)
+  }
+
+  claim if result is :lucky(others) | :unlucky(others) {
+    every snake: Snake {
+      others.has(snake) == (snake != ending.named and could_be_stranger(ending.evidence, snake))
     }
-  } else if possible.size == 1 {
-    "You found {named}, and you had heard enough to be sure."
+  }
+
+  possible = possible_strangers(ending.evidence)
+  prove possible.has(ending.ring.stranger())
+  others = possible.filter(snake => snake != ending.named)
+  if ending.named == ending.ring.stranger() {
+    if others.is_empty() { :certain } else { :lucky(others) }
+  } else if possible.has(ending.named) {
+    :unlucky(others)
   } else {
-    "You found {named}, with some luck. On what you had heard, it might have been {others}."
+    :careless
+  }
+}
+
+fn verdict_text(cast: Cast, snake: Snake, verdict: Verdict) -> Text {
+  named = cast.name(snake)
+  match verdict {
+    :certain => "You found {named}, and you had heard enough to be sure."
+    :lucky(others) => "You found {named}, with some luck. On what you had heard, it might have been {cast.list(others, "or")}."
+    :unlucky(others) => "On what you had heard it might have been {named}, but it might have been {cast.list(others, "or")}."
+    :careless => "You had heard enough to clear {named}, who will be bringing this up for years."
   }
 }
 
 fn write_solution(edit page: Page, cast: Cast, ending: Ending) {
   page.line("HOW IT COULD BE KNOWN")
   page.gap()
+  in_doubt = write_reasoning(edit page, cast, ending)
+  page.gap()
+  page.paragraph("That leaves only {cast.list(in_doubt)}, who made up every complaint.")
+}
+
+// Returns those whom no step has cleared.
+fn write_reasoning(edit page: Page, cast: Cast, ending: Ending) -> List<Snake> {
+  claim every snake: Snake { result.has(snake) == (snake == ending.ring.stranger()) }
+
   page.paragraph("{method} From breakfast alone:")
   var known = ending.solution.at_breakfast(), in_doubt = copy everyone[..]
   write_steps(edit page, cast, known, edit in_doubt)
 
-  for olive in ending.solution.olives {
-    if in_doubt.size == 1 { break }
+  for at, olive in ending.solution.olives {
+    invariant known.reports == ending.solution.reports
+      and known.olives == ending.solution.olives[..at]
+    invariant keeps_suspects(in_doubt, known) and has_only_suspects(in_doubt, known)
+
+    proof suspects_only_shrink(known, ending.solution)
+    prove in_doubt.has(ending.ring.stranger())
+    if in_doubt.size == 1 { return in_doubt }
     eater = cast.name(olive.eater)
     objectors = cast.list(olive.objectors)
     event = if ending.evidence.olives.has(olive) {
@@ -85,17 +122,28 @@ fn write_solution(edit page: Page, cast: Cast, ending: Ending) {
 
     page.gap()
     page.paragraph("That leaves {cast.list(in_doubt)}. {event}")
+    spec before = known
     known.olives.push(olive)
+    proof suspects_only_shrink(before, known)
     if suspects(known).size == in_doubt.size { page.item("* That clears nobody new.") }
     write_steps(edit page, cast, known, edit in_doubt)
   }
 
-  page.gap()
-  page.paragraph("That leaves only {cast.list(in_doubt)}, who made up every complaint.")
+  prove identical(known, ending.solution)
+  in_doubt
 }
 
 fn write_steps(edit page: Page, cast: Cast, known: Evidence, edit in_doubt: List<Snake>) {
-  while next_step(cast, known, edit in_doubt) is some(step) { page.item("* {step}") }
+  proved require keeps_suspects(in_doubt, known)
+
+  claim keeps_suspects(in_doubt, known) and has_only_suspects(in_doubt, known)
+
+  while next_step(cast, known, edit in_doubt) is some(step) {
+    invariant keeps_suspects(in_doubt, known)
+    decreases in_doubt.size
+
+    page.item("* {step}")
+  }
 }
 
 fn write_departure(edit page: Page, cast: Cast, stranger: Snake) {

@@ -28,12 +28,15 @@ pub unique type Game {
 
 pub type Refusal = no_olives_left | has_had_one
 
-pub data Ending {
-  named: Snake,
-  ring: Ring,
-  evidence: Evidence,  // What the player heard.
-  solution: Evidence,  // The same breakfast, with olives that leave one suspect.
+pub type Ending {
+  pub readonly named: Snake,
+  pub readonly ring: Ring,
+  pub readonly evidence: Evidence,  // What the player heard.
+  pub readonly solution: Evidence,  // The same breakfast, with olives that leave one suspect.
 }
+  claim is_honest(@ring, @evidence) and is_honest(@ring, @solution)
+  claim @solution.reports == @evidence.reports and @solution.olives.size <= olive_count
+  claim suspects(@solution) == [@ring.stranger()]
 
 // The stranger is drawn only after breakfast is fixed, from all who could be. So no habit of the
 // snakes' reports, such as how many tastes they name, makes one suspect likelier than another.
@@ -81,9 +84,6 @@ pub fn Game.name(take self, named: Snake) -> Ending {
   claim never panics except ["deep recursion"]
   claim terminates
   claim result.named == named and result.ring == old @ring and result.evidence == old @evidence
-  claim result.solution.reports == result.evidence.reports
-  claim is_honest(result.ring, result.solution) and result.solution.olives.size <= olive_count
-  claim suspects(result.solution) == [result.ring.stranger()]
 
   Ending { named, ring: @ring, evidence: @evidence, solution: @solution() }
 }
