@@ -15,7 +15,7 @@ pub const suspect_count = 6
 const servings_of_each_food = 3
 
 // With more snakes than this naming both of their tastes, breakfast seldom leaves six suspects.
-const full_report_count = 4
+pub const full_report_count = 4
 
 // Plain reasoning leaves six suspects, each of whom really could be the stranger, and the olives
 // are sure to find out which. The planner knows how, so the hints and the ending can show it.

@@ -38,6 +38,7 @@ table Crayon | ansi256: Int | ansi16: Int {
 pub type Purpose = casting | quarrel | head | tangle | olives | farewell
 
 pub type Cast { seed: Int, names: List<Text>, crayons: List<Crayon>, palette: ColorSupport }
+  claim @names.size == snake_count and @crayons.size == snake_count
 
 pub fn Cast.new(seed: Int, palette: ColorSupport) -> Cast {
   var rng = generator(seed, :casting, 0)

@@ -37,6 +37,9 @@ const afterthoughts: [Str; 4] = [
 type Verdict = certain | lucky(List<Snake>) | unlucky(List<Snake>) | careless
 
 pub fn write_ending(edit page: Page, cast: Cast, ending: Ending) {
+  claim never panics except ["deep recursion"]
+  claim terminates
+
   stranger = ending.ring.stranger()
   if ending.named == stranger {
     write_departure(edit page, cast, stranger)

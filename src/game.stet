@@ -71,6 +71,7 @@ pub fn Game.give_olive(edit self, eater: Snake) -> Olive {
 
   // It's one of the answers that `is_solvable` ranges over.
   claim if succeeds { could_answer(@ring, result) }
+  claim if succeeds { result.objectors.size <= 3 }
   claim @ring == old @ring and @evidence.reports == (old @evidence).reports
 
   if @olives_left() == 0 { fail Refusal.no_olives_left }

@@ -1,4 +1,4 @@
-import ./breakfast { suspect_count }
+import ./breakfast { full_report_count, suspect_count }
 import ./evidence { Food, Tastes }
 import ./plan { best_eater }
 
@@ -89,6 +89,7 @@ test "real snakes tell the truth, and nobody tastes the stranger" (seed: Int, ea
   var game = Game.deal(seed)
   ring = copy game.ring.members()
   for at in 0..11 { expect is_truthful_at(game.evidence, ring, at) }
+  expect game.evidence.reports.count(report => report.tastes is :both(_, _)) == full_report_count
 
   objectors = game.give_olive(eater).objectors
   expect objectors.filter(snake => ring.has(snake)) == neighbors_in(ring, eater)

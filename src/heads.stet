@@ -6,6 +6,7 @@ import ./page { Page }
 
 const heads_per_row = 6
 const head_width = 13
+const face_rows = 5
 const neck_rows = 3
 const tangle_rows = 2
 
@@ -39,6 +40,8 @@ fn scribble(edit rng: Rng, part: Str, hatching: Str) -> Text {
 
 // Returns the rows of one head and its neck, none of them wider than `head_width`.
 fn draw_head(cast: Cast, snake: Snake) -> List<Text> {
+  claim result.size == face_rows + neck_rows
+
   var rng = cast.rng_for(:head, snake)
   hatching = pick(edit rng, hatchings)
   mouth = pick(edit rng, cheeks).replace("SMILE", pick(edit rng, smiles)) + pick(edit rng, tongues)

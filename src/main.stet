@@ -42,6 +42,9 @@ fn offer_olive(edit page: Page, cast: Cast, edit game: Game, eater: Snake) {
 }
 
 fn play(seed: Int, cast: Cast) {
+  // A test shows that the quarrel has enough phrases to draw.
+  claim never panics except ["deep recursion", quarrel.draw]
+
   var game = Game.deal(seed), hints = Hints.new(), input = io.stdin(), page = Page.new()
   scenes.write_opening(edit page, cast, game.evidence, seed)
   loop {

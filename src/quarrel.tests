@@ -1,5 +1,7 @@
+import ./breakfast { full_report_count }
 import ./evidence { Food }
 import ./game { Game }
+import ./samples
 
 fn foods_in(text: Str) -> Set<Food> { Set.of(Food.all.filter(food => text.contains(food.name))) }
 
@@ -19,6 +21,17 @@ test "each snake's speech names its dish and its tastes, and no other food" {
     expect foods_in(manner) == Set.of([evidence.dish(snake)])
     expect foods_in(words) == Set.of(tastes)
   }
+}
+
+test "there are phrases for all, even if every full report is of one kind" {
+  line = each("figs figs", "figs fish eggs", "figs fish fish")
+  var page = Page.new()
+  write_quarrel(
+    edit page,
+    Cast.new(7, :plain),
+    samples.breakfast(List.filled(full_report_count, line)),
+  )
+  expect page.lines.count(row => not row.starts_with("    ")) == 12
 }
 
 test "no phrase mentions a food of its own" {

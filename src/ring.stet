@@ -114,6 +114,7 @@ pub spec fn could_answer(ring: Ring, olive: Olive) -> Bool {
 pub fn Ring.hear_olive(self, eater: Snake, stranger_bluffs: Bool) -> Olive {
   claim result.eater == eater and could_answer(self, result)
   claim if eater == @stranger() { result.objectors.is_empty() }
+  claim result.objectors.size <= 3
 
   is_bluffing = stranger_bluffs and eater != @stranger()
   objectors =
@@ -123,5 +124,10 @@ pub fn Ring.hear_olive(self, eater: Snake, stranger_bluffs: Bool) -> Olive {
     prove @tastes(objectors[0], eater) or is_bluffing
   }
 
+  prove every snake in objectors { [@left(eater), @right(eater), @stranger()].has(snake) } by {
+    tasting_goes_both_ways(self, snake, eater)
+  }
+
+  proof pigeonhole(objectors, snake => snake, [@left(eater), @right(eater), @stranger()])
   Olive { eater, objectors }
 }
