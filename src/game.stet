@@ -1,6 +1,6 @@
 // One morning's game. The ring is private, so nothing that's printed can depend on who the stranger
 // is, except through an olive, until the player names a snake and the game is over.
-import random
+import random { Rng }
 import ./breakfast { is_fair, olive_count, serve }
 import ./evidence { Evidence, Olive, Snake, everyone }
 import ./plan { best_eater, can_settle, has_plan, plan_has_next_olive, plan_survives_olive }
@@ -44,9 +44,24 @@ pub fn Game.deal(seed: Int) -> Game {
   claim never panics except ["deep recursion"]
   claim is_fair(result.evidence)
 
+  // The stranger is whoever one draw from all the suspects gave.
+  claim Rng.choice.calls.size == 1
+  claim any Rng.choice<Snake>(_, candidates) returned drawn {
+    candidates == suspects(result.evidence) and drawn == result.ring.stranger()
+  }
+
   var rng = random.new(seed)
   evidence = serve(edit rng)
   stranger = rng.choice(suspects(evidence)) else panic("a fair breakfast has suspects")
+  Game.with_stranger(evidence, stranger, edit rng)
+}
+
+// Hides a ring behind the breakfast. The choice of stranger changes nothing that the player sees.
+pub fn Game.with_stranger(evidence: Evidence, stranger: Snake, edit rng: Rng) -> Game {
+  proved require is_fair(evidence) and suspects(evidence).has(stranger)
+
+  claim result.evidence == evidence and result.ring.stranger() == stranger
+
   var snakes = everyone
   rng.shuffle(edit snakes)
   ring = ring_without(evidence, stranger, snakes) else panic("any suspect could be the stranger")

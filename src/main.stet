@@ -41,12 +41,24 @@ fn offer_olive(edit page: Page, cast: Cast, edit game: Game, eater: Snake) {
   write_olive(edit page, cast, olive, earlier)
 }
 
-fn play(seed: Int, cast: Cast) {
+fn opening(game: Game, cast: Cast, seed: Int) -> Page {
+  var page = Page.new()
+  scenes.write_opening(edit page, cast, game.evidence, seed)
+  page
+}
+
+// Two games with the same breakfast open alike, whoever their strangers are.
+pub proof fn opening_keeps_the_secret(one: Game, other: Game, cast: Cast, seed: Int) {
+  require one.evidence == other.evidence
+
+  claim identical(opening(one, cast, seed), opening(other, cast, seed))
+}
+
+fn play(take game: Game, cast: Cast, seed: Int) {
   // A test shows that the quarrel has enough phrases to draw.
   claim never panics except ["deep recursion", quarrel.draw]
 
-  var game = Game.deal(seed), hints = Hints.new(), input = io.stdin(), page = Page.new()
-  scenes.write_opening(edit page, cast, game.evidence, seed)
+  var hints = Hints.new(), input = io.stdin(), page = opening(game, cast, seed)
   loop {
     invariant keeps_suspects(hints.in_doubt, game.evidence)
 
@@ -85,6 +97,6 @@ fn main() -> u8 {
   options = cli.read<Options>("snakes") catch e { return cli.report(e) }
   seed = options.seed else Random.below(fresh_seed_limit)
   cast = Cast.new(seed, if options.color { :ansi256 } else { terminal.palette(:output) })
-  play(seed, cast) catch e { return io.report(2, "snakes: {e}") }
+  play(Game.deal(seed), cast, seed) catch e { return io.report(2, "snakes: {e}") }
   0
 }

@@ -1,5 +1,7 @@
 // These tests run the real main on a simulated machine.
+import random
 import server/scenarios { becomes_true, run_command, start_command }
+import ./evidence { everyone }
 
 fn with_tool(scene: fn()) { scenarios.run(main, autostart: false, scene) }
 
@@ -77,6 +79,33 @@ test "leaving keeps the secret" with scenarios {
     goodbye = "You tiptoe out, and all twelve wave. To come back, use --seed 7."
     expect replies("quit\nname Hilda\n") == goodbye
     expect replies("") == goodbye
+  })
+}
+
+// Plays a seed's breakfast in color, with the suspect that the second argument counts to as the
+// stranger.
+fn main_with_chosen_stranger() -> u8 {
+  [some(seed), some(at)] = Env.args().map(word => word.to_int())[..] else panic("two numbers")
+  breakfast = Game.deal(seed).evidence
+  var rng = random.new(at)
+  game = Game.with_stranger(breakfast, suspects(breakfast)[at], edit rng)
+  play(game, Cast.new(seed, :ansi256), seed) catch _ { return 2 }
+  0
+}
+
+test "until an olive or a name, nothing that's printed depends on who the stranger is"
+    with scenarios {
+  set_time_limit(120s)
+  seed = each(0..4)
+  scenarios.run(main_with_chosen_stranger, autostart: false, () => {
+    names = everyone.map(snake => "{Cast.new(seed, :plain).name(snake)}\n").join("")
+    input = "look\nnotes\nhelp\nolive\nname Zeus\n{names}{"hint\n".repeat(8)}quit\n"
+    first = run_command("{seed} 0", input: input)
+    expect first.exit_code == 0 and first.stdout.contains("Whoever objects")
+    for at in 1..6 { expect run_command("{seed} {at}", input: input) == first }
+
+    // The strangers really do differ.
+    expect run_command("{seed} 0", input: "name a\n") != run_command("{seed} 1", input: "name a\n")
   })
 }
 
