@@ -1,19 +1,20 @@
 #!/usr/bin/env python3
-# Plays the built program, $PROGRAM, knowing only what it prints. The olives go where the hints say,
-# and a search written from the spec's words decides whom to name.
+# Plays the built program, $PROGRAM, from the quarrel that it prints. The olives go where the hints
+# say, and a search written from the spec's words decides whom to name.
 import os
 import re
 import subprocess
 import sys
 
 SEEDS = range(int(sys.argv[1]) if len(sys.argv) > 1 else 100)
+FOOD = r"\b(?:figs|fish|eggs|honey|cheese|onions)\b"
 
 
 class Morning:
     def __init__(self, seed):
         command = [os.environ["PROGRAM"], "--seed", str(seed)]
         self.process = subprocess.Popen(command, stdin=subprocess.PIPE, stdout=subprocess.PIPE, text=True)
-        self.listen()
+        self.opening = self.listen()
 
     def listen(self):
         text = ""
@@ -26,6 +27,24 @@ class Morning:
     def say(self, line):
         print(line, file=self.process.stdin, flush=True)
         return self.listen()
+
+
+def read_quarrel(text):
+    """Returns what each snake eats, and what it says it tastes."""
+    dishes, tastes = {}, {}
+    for snake, manner, speech in re.findall(r'^  (\w+), (.*): "(.*)"$', text.replace("\n    ", " "), re.M):
+        [dishes[snake]] = re.findall(FOOD, manner)
+        foods = list(dict.fromkeys(re.findall(FOOD, speech)))
+        speaks_of_both_sides = re.search(r"\b(both|side|left)\b", speech, re.I)
+        tastes[snake] = foods * 2 if len(foods) == 1 and speaks_of_both_sides else foods
+    return dishes, tastes
+
+
+def read_notes(text):
+    rows = re.findall(r"^  ([a-z]+) +(\w+) +(\w+) and (\S+)$", text, re.M)
+    dishes = {snake: dish for dish, snake, _, _ in rows}
+    tastes = {snake: [food for food in foods if food != "?"] for _, snake, *foods in rows}
+    return dishes, tastes
 
 
 def rings(dishes, tastes):
@@ -57,10 +76,10 @@ def neighbors(ring, snake):
 
 def play(seed):
     morning = Morning(seed)
-    rows = re.findall(r"^  ([a-z]+) +(\w+) +(\w+) and (\S+)$", morning.say("notes"), re.M)
-    dishes = {snake: dish for dish, snake, _, _ in rows}
-    tastes = {snake: [food for food in foods if food != "?"] for _, snake, *foods in rows}
+    dishes, tastes = read_quarrel(morning.opening)
     assert len(dishes) == 12
+    assert read_notes(morning.say("notes")) == (dishes, tastes), "the notes should match the quarrel"
+    assert morning.say("look").strip() in morning.opening, "a second look should show the same"
     possible = list(rings(dishes, tastes))
 
     def strangers():
