@@ -1,4 +1,7 @@
+import random
+import ./evidence { Report, Tastes }
 import ./samples { all_figs, breakfast }
+import ./skeptic { Skeptic }
 
 // In this cast the snakes are Audrey, Beryl, Cynthia, Doris, Ernest, Felix and so on.
 fn step_for(evidence: Evidence, snakes: [Snake]) -> Text? {
@@ -39,4 +42,43 @@ test "a crowded snake's step says what there's no room for" {
     == "Audrey is attached, or Cynthia, Doris and Ernest would all be tasting fish from Beryl, who has only two sides."
   expect step_for(breakfast(["fish figs", "fish figs", "eggs fish", "eggs fish"]), [0])
     == "Audrey is attached, or Cynthia and Doris would both be tasting fish from Beryl, who'd have no side left for its own taste of figs."
+}
+
+// Any breakfast at which the ring tells the truth, whether or not it's a fair one.
+fn honest_breakfast(edit rng: random.Rng, ring: Ring) -> Evidence {
+  menu = Food.all[..rng.between(2, 6)]
+  dishes = List.filled_by(12, _ => menu[rng.below(menu.size)])
+  var reports = [Report { dish: :figs, tastes: :one(:figs) }; 12]
+  for snake in everyone {
+    sides = if snake == ring.stranger() {
+      rng.sample(dishes, 2)
+    } else {
+      rng.sample([dishes[ring.left(snake)], dishes[ring.right(snake)]], 2)
+    }
+
+    tastes: Tastes = if rng.chance(0.4) { :both(sides[0], sides[1]) } else { :one(sides[0]) }
+    reports[snake] = Report { dish: dishes[snake], tastes }
+  }
+
+  Evidence { reports }
+}
+
+// A hint may be asked for at any time, so this starts again from twelve after each olive.
+test "every step convinces a skeptic, and names just the snakes that it clears" {
+  seed = each(0..400)
+  cast = Cast.new(seed, :plain)
+  var rng = random.new(seed)
+  ring = Ring.of(rng.sample(everyone, 12)) else panic("a shuffle has each snake once")
+  var evidence = honest_breakfast(edit rng, ring)
+  for eater in rng.sample(everyone, 4) {
+    var in_doubt = copy everyone[..], unnamed = copy everyone[..]
+    while next_step(cast, evidence, edit in_doubt) is some(step) {
+      cleared = Skeptic { cast, evidence }.check(step)
+      expect cleared.all(snake => unnamed.has(snake))
+      unnamed.retain(snake => not cleared.has(snake))
+      expect in_doubt == unnamed
+    }
+
+    evidence.olives.push(ring.hear_olive(eater, rng.chance(0.5)))
+  }
 }

@@ -1,0 +1,129 @@
+// A reader who takes no step on trust. Every fact in the sentence has to be true, and the facts
+// have to be enough. It shares nothing with the reasoning, and looks only at the words.
+import ./cast { Cast }
+import ./evidence { Evidence, Food, Olive, Snake, everyone }
+
+pub data Skeptic { cast: Cast, evidence: Evidence }
+
+// A taster, and an eater that it can't be tasting.
+type Exclusion = (Snake, Snake)
+
+fn words_of(text: Str) -> List<Text> {
+  text.words().map(word => "{word.trim_chars(ascii_set(",:")).trim_suffix("'s")}")
+}
+
+fn foods_in(text: Str) -> List<Food> { words_of(text).filter_map(word => Food.from_name(word)) }
+
+fn Skeptic.snakes_in(self, text: Str) -> List<Snake> {
+  words_of(text).filter_map(word => everyone.first_where(snake => @cast.name(snake) == word))
+}
+
+fn Skeptic.said(self, snake: Snake) -> List<Food> {
+  match @evidence.reports[snake].tastes {
+    :one(food) => [food]
+    :both(food, other) => [food, other]
+  }
+}
+
+fn Skeptic.ate(self, snake: Snake) -> Food { @evidence.reports[snake].dish }
+
+fn Skeptic.objectors(self, eater: Snake) -> List<Snake> {
+  olive = @evidence.olives.first_where(each => each.eater == eater) else panic("it had no olive")
+  olive.objectors
+}
+
+// Checks one step, and returns whom it clears.
+pub fn Skeptic.check(self, step: Str) -> List<Snake> {
+  (subject, some(rest)) = step.cut_text(" attached") else panic("a step says who is attached")
+  cleared = @snakes_in(subject)
+  sentences = rest.trim_suffix(".").split('.').list()
+  argument = sentences[0]
+  exclusions = sentences[1..].flat_map(sentence => @check_excuse(sentence))
+  for suspect in cleared {
+    if argument.contains("couldn't be tasting") {
+      @check_need(argument, suspect, exclusions)
+    } else if argument.contains("be tasting") {
+      @check_crowd(argument, suspect, exclusions)
+    } else {
+      @check_olive(argument, suspect)
+    }
+  }
+
+  cleared
+}
+
+fn Skeptic.check_olive(self, argument: Str, suspect: Snake) {
+  named = @snakes_in(argument)
+  eater = named[0]
+  objectors = @objectors(eater)
+  if argument.contains("goes untasted") {
+    expect objectors.is_empty() and suspect != eater
+  } else if argument.contains("two objections") {
+    expect objectors.size == 2 and (suspect == eater or objectors.has(suspect))
+  } else {
+    expect argument.contains("can't have three neighbors")
+    expect objectors.size == 3 and named[1..] == objectors and not objectors.has(suspect)
+  }
+}
+
+fn Skeptic.check_need(self, argument: Str, suspect: Snake, exclusions: [Exclusion]) {
+  ([taster], [food]) = (@snakes_in(argument), foods_in(argument)) else panic("one snake, one food")
+  sides = if argument.contains("on both sides") { 2 } else { 1 }
+  expect taster != suspect and @said(taster).count(each => each == food) == sides
+  expect @sources(taster, food, suspect, exclusions).size < sides
+}
+
+fn Skeptic.check_crowd(self, argument: Str, suspect: Snake, exclusions: [Exclusion]) {
+  (before, some(after)) = argument.cut_text(" be tasting ") else panic("guests come first")
+  guests = @snakes_in(before)
+  [host] = @snakes_in(after) else panic("one host")
+  foods = foods_in(after)
+  expect host != suspect and not guests.has(suspect) and Set.of(guests).size == guests.size
+  for guest in guests {
+    expect @said(guest).has(foods[0]) and @sources(guest, foods[0], suspect, exclusions) == [host]
+  }
+
+  if after.contains("only two sides") {
+    expect guests.size > 2
+  } else {
+    supplied = guests.count(guest => @ate(guest) == foods[1])
+    expect guests.size == 2 and @said(host).count(each => each == foods[1]) > supplied
+    expect after.contains("second taste") == (supplied == 1)
+  }
+}
+
+// Everyone that the step leaves able to give the taster this food.
+fn Skeptic.sources(
+  self,
+  taster: Snake,
+  food: Food,
+  suspect: Snake,
+  exclusions: [Exclusion],
+) -> List<Snake> {
+  everyone.filter(
+    eater => @ate(eater) == food
+      and eater != taster
+      and eater != suspect
+      and not exclusions.has((taster, eater))
+  )
+}
+
+// As in "Beryl ate fish too, but didn't taste Cynthia's olive".
+fn Skeptic.check_excuse(self, sentence: Str) -> List<Exclusion> {
+  (subject, some(why)) = sentence.cut_text(" too, but ") else panic("an excuse has a but")
+  [taster] = @snakes_in(why) else panic("one taster")
+  eaters = @snakes_in(subject)
+  for eater in eaters {
+    expect foods_in(subject) == [@ate(eater)]
+    if why.cut_text(", and ") is (only, some(dish)) {
+      expect @said(eater).size == 2 and Set.of(foods_in(only)) == Set.of(@said(eater))
+      expect foods_in(dish) == [@ate(taster)] and not @said(eater).has(@ate(taster))
+    } else if why.starts_with("didn't taste") {
+      expect not @objectors(taster).has(eater)
+    } else {
+      expect why.starts_with("had an olive") and not @objectors(eater).has(taster)
+    }
+  }
+
+  eaters.map(eater => (taster, eater))
+}
