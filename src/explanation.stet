@@ -126,9 +126,12 @@ fn exclusions(cast: Cast, evidence: Evidence, taster: Snake, food: Food, eaters:
     }
   }
 
-  eaters_by_excuse
-    .map((why, excused) => " {cast.list(excused)} ate {food} too, but {why}.")
-    .join("")
+  sentences = eaters_by_excuse.map((why, excused) => {
+    agreeing = if excused.size == 1 { why } else { why.replace("tastes only", "taste only") }
+    " {cast.list(excused)} ate {food} too, but {agreeing}."
+  })
+
+  sentences.join("")
 }
 
 fn excuse(cast: Cast, evidence: Evidence, taster: Snake, eater: Snake) -> Text? {

@@ -29,6 +29,8 @@ test "a needed snake's step says why the other eaters won't do" {
     == "Audrey and Beryl are attached, or Cynthia couldn't be tasting fish on both sides."
   expect step_for(breakfast(["fish figs", "fish figs figs", "eggs fish"]), [0])
     == "Audrey is attached, or Cynthia couldn't be tasting fish. Beryl ate fish too, but tastes only figs, and Cynthia ate eggs."
+  expect step_for(breakfast(["fish figs", "fish figs figs", "eggs fish", "fish figs figs"]), [0])
+    == "Audrey is attached, or Cynthia couldn't be tasting fish. Beryl and Doris ate fish too, but taste only figs, and Cynthia ate eggs."
 
   evidence = breakfast(["fish figs", "fish figs", "eggs fish"])
   expect step_for(evidence.with_olive(Olive { eater: 1, objectors: [5, 6] }), [0])
