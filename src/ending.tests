@@ -37,6 +37,25 @@ test "however the olives are spent, the ending clears all eleven and names the s
   expect text.contains("That leaves only {cast.name(stranger)},")
   expect text.contains("you are right") == (named == stranger)
   expect text.count("You gave") + text.count("Had you given") <= 3
+  for eater in everyone { expect_true_of_olive(text, cast, ending, eater) }
+}
+
+// An olive that was given is retold as it was heard, and any other as the ring would answer it.
+fn expect_true_of_olive(text: Str, cast: Cast, ending: Ending, eater: Snake) {
+  name = cast.name(eater)
+  heard = ending.evidence.olives.first_where(olive => olive.eater == eater)
+  if text.cut_text("You gave {name} an olive, and ").1 is some(rest) {
+    expect heard is some(olive) and rest.starts_with("{cast.list(olive.objectors)} objected.")
+  }
+
+  if text.cut_text("Had you given {name} an olive, ").1 is some(rest) {
+    expect heard is none
+    expect [false, true].any(
+      bluffs => rest.starts_with(
+        "{cast.list(ending.ring.hear_olive(eater, bluffs).objectors)} would have objected."
+      )
+    )
+  }
 }
 
 // In seed 7, Hilda (7) is the stranger, Lois (11) is a suspect and Doris (3) isn't.
@@ -45,7 +64,9 @@ test "the last line tells reasoning from luck" {
   expect ending_text(7, [], 7).1.ends_with(
     "with some luck. On what you had heard, it might have been Beryl, Cynthia, Gordon, Ivor or Lois."
   )
-  expect ending_text(7, [], 11).1.contains("it might have been Lois, but")
+  expect ending_text(7, [], 11).1.ends_with(
+    "it might have been Lois, but it might have been Beryl, Cynthia, Gordon, Hilda or Ivor."
+  )
   expect ending_text(7, [], 3).1.contains("You had heard enough to clear Doris")
 }
 
