@@ -40,7 +40,7 @@ pub type Purpose = casting | quarrel | head | tangle | olives | farewell
 pub type Cast { seed: Int, names: List<Text>, crayons: List<Crayon>, palette: ColorSupport }
   claim @names.size == snake_count and @crayons.size == snake_count
 
-pub fn Cast.new(seed: Int, palette: ColorSupport) -> Cast {
+pub fn Cast.new(seed: Int, palette: ColorSupport) -> Cast uses nothing {
   var rng = generator(seed, :casting, 0)
   var names = List<Text>(), crayons = copy Crayon.all
   for choices in names_by_initial { names.push(pick(edit rng, choices)) }

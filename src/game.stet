@@ -40,7 +40,7 @@ pub type Ending {
 
 // The stranger is drawn only after breakfast is fixed, from all who could be. So no habit of the
 // snakes' reports, such as how many tastes they name, makes one suspect likelier than another.
-pub fn Game.deal(seed: Int) -> Game {
+pub fn Game.deal(seed: Int) -> Game uses nothing {
   claim never panics except ["deep recursion"]
   claim is_fair(result.evidence)
 

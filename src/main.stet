@@ -54,9 +54,17 @@ pub proof fn opening_keeps_the_secret(one: Game, other: Game, cast: Cast, seed: 
   claim identical(opening(one, cast, seed), opening(other, cast, seed))
 }
 
-fn play(take game: Game, cast: Cast, seed: Int) {
+// It has no clock and no source of chance, so the same commands give the same morning.
+fn play(take game: Game, cast: Cast, seed: Int) uses Console, Stdin, files.read {
   // A test shows that the quarrel has enough phrases to draw.
   claim never panics except ["deep recursion", quarrel.draw]
+
+  // An olive or the one guess is only spent on a line that was understood to ask for it.
+  claim before Game.give_olive(_, eater) {
+    last command.parse returned :olive(asked) and asked == eater
+  }
+
+  claim before Game.name(_, named) { last command.parse returned :name(asked) and asked == named }
 
   var hints = Hints.new(), input = io.stdin(), page = opening(game, cast, seed)
   loop {
