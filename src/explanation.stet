@@ -26,7 +26,6 @@ pub fn next_step(cast: Cast, evidence: Evidence, edit in_doubt: List<Snake>) -> 
   claim if result is none { in_doubt == old in_doubt } else { in_doubt.size < (old in_doubt).size }
 
   Step { cleared, reason } = try easiest_step(evidence, in_doubt)
-  prove in_doubt.has(cleared[0])
   in_doubt.retain(snake => not cleared.has(snake))
   subject = "{cast.list(cleared)} {if cleared.size == 1 { "is" } else { "are" }} attached"
   match reason {

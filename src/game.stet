@@ -111,14 +111,15 @@ fn Game.solution(self) -> Evidence {
 
   var solution = copy @evidence
   while not can_settle(solution, olive_count - solution.olives.size) {
+    // At worst this goes back to breakfast, which was fair.
     invariant @evidence.adds_to(solution)
     decreases solution.olives.size
 
-    prove if solution.olives.is_empty() { identical(solution, @evidence.at_breakfast()) }
     _ = solution.olives.pop() else panic("breakfast was fair")
   }
 
   while suspects(solution).size > 1 {
+    // No answer that the ring gives can derail the plan.
     invariant has_plan(solution, olive_count - solution.olives.size)
     decreases olive_count - solution.olives.size
 

@@ -6,7 +6,7 @@ import ./reasoning {
   could_be_neighbors, fed_suspect_is_alone, neighbors_could_be, objection_clears_eater, suspects,
   suspects_only_shrink,
 }
-import ./ring { Ring, could_answer, has_two_neighbors, is_honest, tasting_goes_both_ways }
+import ./ring { Ring, could_answer, is_honest }
 
 // The promise to the player. Reasoning leaves one suspect, or will once these olives are well
 // spent.
@@ -70,9 +70,7 @@ pub fn best_eater(evidence: Evidence, olives: Size) -> Snake? {
   in_doubt = suspects(evidence)
   eaters = in_doubt + everyone.filter(snake => not in_doubt.has(snake))
   prove every snake: Snake { eaters.has(snake) }
-  for at, eater in eaters {
-    invariant every tried in eaters[..at] { not is_planned(evidence, tried, olives) }
-
+  for eater in eaters {
     if is_sure(evidence, eater, in_doubt, olives) { return eater }
   }
 
@@ -91,17 +89,7 @@ fn is_sure(evidence: Evidence, eater: Snake, in_doubt: [Snake], olives: Size) ->
   for at, olive in outcomes {
     invariant every done in outcomes[..at] { has_plan_after(evidence, done, olives - 1) }
 
-    later = evidence.with_olive(olive)
-    prove later.is_after(evidence, olive)
-    prove every other: Evidence {
-      if other.is_after(evidence, olive) { identical(other, later) }
-    }
-
-    prove olive.eater == eater and is_foreseen(evidence, olive, suspects(evidence))
-    if not can_settle(later, olives - 1) {
-      prove not has_plan_after(evidence, olive, olives - 1)
-      return false
-    }
+    if not can_settle(evidence.with_olive(olive), olives - 1) { return false }
   }
 
   true

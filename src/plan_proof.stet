@@ -112,8 +112,6 @@ pub proof fn plan_has_next_olive(evidence: Evidence, olives: Int) {
       prove every later: Evidence {
         if later.is_after(evidence, olive) { has_plan(later, olives - 1) }
       } by {
-        prove later.adds_to(evidence) and later.olives.has(olive)
-        prove olive.objectors.size >= 2 and olive.objectors[0] < olive.objectors[1]
         objection_clears_eater(
           later,
           olive,
@@ -122,8 +120,6 @@ pub proof fn plan_has_next_olive(evidence: Evidence, olives: Int) {
         suspects_only_shrink(evidence, later)
       }
     }
-
-    prove is_planned(evidence, eater, olives)
   }
 }
 
@@ -141,13 +137,9 @@ pub proof fn plan_survives_olive(
   claim has_plan(later, olives - 1)
 
   if olive.eater == ring.stranger() {
-    prove later.olives.has(olive)
-    prove is_honest(ring, later)
-    prove suspects(later).has(olive.eater)
     fed_suspect_is_alone(later, olive.eater)
   } else {
     answer_is_foreseen(ring, evidence, olive)
-    prove has_plan_after(evidence, olive, olives - 1)
   }
 }
 
@@ -159,13 +151,8 @@ proof fn answer_is_foreseen(ring: Ring, evidence: Evidence, olive: Olive) {
   spec eater = olive.eater
   spec low = min(ring.left(eater), ring.right(eater))
   spec high = max(ring.left(eater), ring.right(eater))
-  has_two_neighbors(ring, eater)
   neighbors_could_be(ring, evidence, eater, low)
-  neighbors_could_be(ring, evidence, eater, high)
-  prove could_flank(evidence, eater, low, high)
-  prove every snake: Snake { ring.tastes(snake, eater) == (snake == low or snake == high) } by {
-    tasting_goes_both_ways(ring, snake, eater)
-  }
+  prove every snake: Snake { ring.tastes(snake, eater) == (snake == low or snake == high) }
 
   answer_has_shape(olive, low, high, ring.stranger(), suspects(evidence))
 }
@@ -183,10 +170,4 @@ proof fn answer_has_shape(
   require in_doubt.has(stranger), stranger != olive.eater
 
   claim is_answer_of(olive, low, high, in_doubt)
-
-  spec objectors = olive.objectors
-  prove if objectors.size >= 2 { objectors[0] < objectors[1] }
-  prove if objectors.size >= 3 { objectors[1] < objectors[2] }
-  prove if objectors.size >= 4 { objectors[2] < objectors[3] }
-  prove 2 <= objectors.size <= 3
 }

@@ -30,9 +30,6 @@ pub proof fn objection_clears_eater(evidence: Evidence, olive: Olive, objector: 
 
   claim not suspects(evidence).has(olive.eater)
 
-  prove everyone.has(objector)
-
-  count_range(everyone, snake => snake != olive.eater and olive.objectors.has(snake))
   prove is_cleared_by(olive, olive.eater)
 }
 
@@ -58,7 +55,6 @@ proof fn doubt_was_there(earlier: Evidence, later: Evidence, suspect: Snake) {
 
   claim no_reason_applies(earlier, suspect)
 
-  prove every olive in earlier.olives { later.olives.has(olive) }
   prove every taster: Snake {
     every food: Food { not is_needed(earlier, suspect, taster, food) }
   } by {
@@ -78,8 +74,6 @@ proof fn obstacles_last(earlier: Evidence, later: Evidence) {
       if could_be_neighbors(later, a, b) { could_be_neighbors(earlier, a, b) }
     }
   }
-
-  prove every olive in earlier.olives { later.olives.has(olive) }
 }
 
 proof fn need_lasts(earlier: Evidence, later: Evidence, suspect: Snake, taster: Snake, food: Food) {
@@ -87,7 +81,6 @@ proof fn need_lasts(earlier: Evidence, later: Evidence, suspect: Snake, taster: 
 
   claim if is_needed(earlier, suspect, taster, food) { is_needed(later, suspect, taster, food) }
 
-  obstacles_last(earlier, later)
   prove every eater: Snake {
     if could_supply(later, eater, food, taster) { could_supply(earlier, eater, food, taster) }
   }

@@ -119,15 +119,30 @@ pub fn Ring.hear_olive(self, eater: Snake, stranger_bluffs: Bool) -> Olive {
   is_bluffing = stranger_bluffs and eater != @stranger()
   objectors =
     everyone.filter(snake => @tastes(snake, eater) or (is_bluffing and snake == @stranger()))
-  prove if objectors.size > 0 { eater != @stranger() } by {
-    nobody_tastes_the_stranger(self, objectors[0])
-    prove @tastes(objectors[0], eater) or is_bluffing
-  }
-
-  prove every snake in objectors { [@left(eater), @right(eater), @stranger()].has(snake) } by {
-    tasting_goes_both_ways(self, snake, eater)
-  }
-
-  proof pigeonhole(objectors, snake => snake, [@left(eater), @right(eater), @stranger()])
+  proof objectors_make_an_answer(self, eater, is_bluffing, objectors)
   Olive { eater, objectors }
+}
+
+proof fn objectors_make_an_answer(ring: Ring, eater: Snake, is_bluffing: Bool, objectors: [Snake]) {
+  require not (is_bluffing and eater == ring.stranger())
+  require objectors.strictly_sorted((a, b) => a < b)
+  require every snake: Snake {
+    objectors.has(snake)
+      == (ring.tastes(snake, eater) or (is_bluffing and snake == ring.stranger()))
+  }
+
+  claim not objectors.has(eater) and objectors.size <= 3
+  claim if eater == ring.stranger() { objectors.is_empty() }
+
+  if objectors.size > 0 {
+    prove objectors.has(objectors[0])
+    nobody_tastes_the_stranger(ring, objectors[0])
+  }
+
+  spec hearers = [ring.left(eater), ring.right(eater), ring.stranger()]
+  prove every snake in objectors { hearers.has(snake) } by {
+    tasting_goes_both_ways(ring, snake, eater)
+  }
+
+  pigeonhole(objectors, snake => snake, hearers)
 }

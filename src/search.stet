@@ -3,8 +3,8 @@
 part search_proof
 
 import ./evidence { Evidence, Olive, Snake, everyone }
-import ./reasoning { could_be_neighbors, neighbors_could_be, suspects }
-import ./ring { Ring, could_be_stranger, has_two_neighbors, is_honest, is_honest_about, ring_size }
+import ./reasoning { could_be_neighbors, suspects }
+import ./ring { Ring, could_be_stranger, is_honest, is_honest_about, ring_size }
 
 // Returns a ring in which nobody but `stranger` has lied, or none if there isn't one. If there are
 // several, the order of `snakes`, which lists them all, decides which is found.

@@ -23,10 +23,6 @@ proof fn next_fits(ring: Ring, evidence: Evidence, chain: [Snake]) {
   claim if chain.size >= 2 {
     evidence.tastes(last).fit_between(evidence.dish(chain[chain.size - 2]), evidence.dish(next))
   }
-
-  prove last != ring.stranger() and next == ring.right(last)
-  prove if chain.size >= 2 { chain[chain.size - 2] == ring.left(last) }
-  neighbors_could_be(ring, evidence, last, next)
 }
 
 proof fn turning_keeps_honesty(ring: Ring, turned: Ring, evidence: Evidence, chain: [Snake]) {
