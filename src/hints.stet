@@ -1,5 +1,6 @@
 // Medusa thinks aloud, one step for each time that she's asked. She knows only what the player
 // does.
+import ./breakfast { olive_count }
 import ./cast { Cast }
 import ./evidence { Evidence, Snake, everyone }
 import ./explanation { method, next_step }
@@ -19,6 +20,7 @@ pub fn Hints.write_next(
   olives_left: Size,
 ) {
   proved require keeps_suspects(@in_doubt, evidence)
+  proved require olives_left == olive_count - evidence.olives.size
 
   claim keeps_suspects(@in_doubt, evidence)
 
