@@ -1,4 +1,3 @@
-import arrays
 import ./breakfast { full_report_count, olive_count }
 import ./evidence { Food, Report, Snake }
 import ./game { Game }
@@ -57,7 +56,8 @@ test "a snake speaks of both sides exactly when it tastes one food twice" (
   plain: [(Food, Food); 12],
   full: FullReports,
 ) {
-  var reports = arrays.map(plain, ((dish, food)) => Report { dish, tastes: :one(food) })
+  var reports = samples.all_figs().reports
+  for snake, (dish, food) in plain { reports[snake] = Report { dish, tastes: :one(food) } }
   for (snake, food, other) in full { reports[snake].tastes = :both(food, other) }
   expect_faithful_quarrel(seed, Evidence { reports })
 }
