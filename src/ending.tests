@@ -75,3 +75,12 @@ test "the explanation follows the player's olives, and goes on where they stoppe
   expect text.contains("You gave Audrey an olive, and Felix and Ivor objected.")
   expect text.contains("Had you given Hilda an olive, nobody would have objected.")
 }
+
+// In seed 87, Basil says that it tastes figs. Only Ingrid ate any, and Basil ignores Ingrid's
+// olive.
+test "the ending says so when an olive catches the stranger in a lie" {
+  (_, text) = ending_text(87, [8], 1)
+  expect text.contains(
+    "Cynthia, Enid and Horace are attached: Basil can't be tasting figs, so it's the one making things up. Ingrid ate figs, but had an olive that Basil didn't taste. That leaves only Basil,"
+  )
+}
