@@ -71,11 +71,13 @@ fn would_crowd(evidence: Evidence, suspect: Snake, host: Snake) -> Bool {
   }
 }
 
-// This reason is a true one for clearing `suspect`.
+// This reason is a true one for clearing `suspect`. A snake is only said to be needed for a taste
+// that it could be giving.
 pub spec fn reason_applies(evidence: Evidence, suspect: Snake, reason: Reason) -> Bool {
   match reason {
     :by_olive(olive) => evidence.olives.has(olive) and is_cleared_by(olive, suspect)
-    :needed_by(taster, food) => is_needed(evidence, suspect, taster, food)
+    :needed_by(taster, food) =>
+      is_needed(evidence, suspect, taster, food) and could_supply(evidence, suspect, food, taster)
     :would_crowd(host) => would_crowd(evidence, suspect, host)
   }
 }

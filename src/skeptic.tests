@@ -71,6 +71,9 @@ fn Skeptic.check_need(self, argument: Str, suspect: Snake, exclusions: [Exclusio
   sides = if argument.contains("on both sides") { 2 } else { 1 }
   expect taster != suspect and @said(taster).count(each => each == food) == sides
   expect @sources(taster, food, suspect, exclusions).size < sides
+
+  // The "or" says that this snake makes the difference, so with it there must be sources enough.
+  expect @sources(taster, food, none, exclusions).size == sides
 }
 
 fn Skeptic.check_crowd(self, argument: Str, suspect: Snake, exclusions: [Exclusion]) {
@@ -78,6 +81,7 @@ fn Skeptic.check_crowd(self, argument: Str, suspect: Snake, exclusions: [Exclusi
   guests = @snakes_in(before)
   [host] = @snakes_in(after) else panic("one host")
   foods = foods_in(after)
+  expect @ate(suspect) == foods[0]
   expect host != suspect and not guests.has(suspect) and Set.of(guests).size == guests.size
   for guest in guests {
     expect @said(guest).has(foods[0]) and @sources(guest, foods[0], suspect, exclusions) == [host]
@@ -97,7 +101,7 @@ fn Skeptic.sources(
   self,
   taster: Snake,
   food: Food,
-  suspect: Snake,
+  suspect: Snake?,
   exclusions: [Exclusion],
 ) -> List<Snake> {
   everyone.filter(
