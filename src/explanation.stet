@@ -30,6 +30,7 @@ pub fn next_step(cast: Cast, evidence: Evidence, edit in_doubt: List<Snake>) -> 
   subject = "{cast.list(cleared)} {if cleared.size == 1 { "is" } else { "are" }} attached"
   match reason {
     :by_olive(olive) => "{subject}: {olive_argument(cast, olive)}"
+    :caught_lying(liar, food) => "{subject}: {lie_argument(cast, evidence, liar, food)}"
     :needed_by(taster, food) => "{subject}, or {need_argument(cast, evidence, taster, food)}"
     :would_crowd(host) => "{subject}, or {crowd_argument(cast, evidence, host, cleared[0])}"
   }
@@ -72,6 +73,7 @@ fn easiest_step(evidence: Evidence, in_doubt: [Snake]) -> Step? {
 fn difficulty(evidence: Evidence, reason: Reason) -> Int {
   match reason {
     :by_olive(_) => 0
+    :caught_lying(_, _) => 1
     :needed_by(_, food) => 1 + evidence.eaters(food).size
     :would_crowd(_) => 2 + everyone.size
   }
@@ -86,10 +88,19 @@ fn olive_argument(cast: Cast, olive: Olive) -> Text {
   }
 }
 
+fn lie_argument(cast: Cast, evidence: Evidence, liar: Snake, food: Food) -> Text {
+  "{cast.name(liar)} can't be {tasting(evidence, liar, food)}, so it's the one making things up."
+    + exclusions(cast, evidence, liar, evidence.eaters(food), "ate {food}")
+}
+
 fn need_argument(cast: Cast, evidence: Evidence, taster: Snake, food: Food) -> Text {
+  "{cast.name(taster)} couldn't be {tasting(evidence, taster, food)}."
+    + exclusions(cast, evidence, taster, evidence.eaters(food), "ate {food} too")
+}
+
+fn tasting(evidence: Evidence, taster: Snake, food: Food) -> Text {
   sides = if evidence.tastes(taster).sides_with(food) == 2 { " on both sides" } else { "" }
-  "{cast.name(taster)} couldn't be tasting {food}{sides}."
-    + exclusions(cast, evidence, taster, food, evidence.eaters(food))
+  "tasting {food}{sides}"
 }
 
 fn crowd_argument(cast: Cast, evidence: Evidence, host: Snake, suspect: Snake) -> Text {
@@ -112,12 +123,15 @@ fn crowd_argument(cast: Cast, evidence: Evidence, host: Snake, suspect: Snake) -
   }
 
   others = evidence.eaters(food).filter(eater => eater != host and eater != suspect)
-  for guest in guests { text += exclusions(cast, evidence, guest, food, others) }
+  for guest in guests {
+    text += exclusions(cast, evidence, guest, others, "ate {food} too")
+  }
+
   text
 }
 
-// Says why some of these eaters are no use to the taster.
-fn exclusions(cast: Cast, evidence: Evidence, taster: Snake, food: Food, eaters: [Snake]) -> Text {
+// Says why some of these eaters are no use to the taster, as in "Beryl {ate}, but ...".
+fn exclusions(cast: Cast, evidence: Evidence, taster: Snake, eaters: [Snake], ate: Str) -> Text {
   var eaters_by_excuse = Map<Text, List<Snake>>()
   for eater in eaters {
     if eater != taster and excuse(cast, evidence, taster, eater) is some(why) {
@@ -127,7 +141,7 @@ fn exclusions(cast: Cast, evidence: Evidence, taster: Snake, food: Food, eaters:
 
   sentences = eaters_by_excuse.map((why, excused) => {
     agreeing = if excused.size == 1 { why } else { why.replace("tastes only", "taste only") }
-    " {cast.list(excused)} ate {food} too, but {agreeing}."
+    " {cast.list(excused)} {ate}, but {agreeing}."
   })
 
   sentences.join("")

@@ -39,6 +39,12 @@ test "a needed snake's step says why the other eaters won't do" {
     == "Audrey is attached, or Cynthia couldn't be tasting fish. Beryl ate fish too, but didn't taste Cynthia's olive."
 }
 
+test "a taste that nobody can give clears all but its taster at once" {
+  evidence = breakfast(["fish figs", "fish figs figs", "eggs fish fish", "figs eggs"])
+  expect step_for(evidence, [0, 1, 2, 3])
+    == "Audrey, Beryl and Doris are attached: Cynthia can't be tasting fish on both sides, so it's the one making things up. Beryl ate fish, but tastes only figs, and Cynthia ate eggs."
+}
+
 test "a crowded snake's step says what there's no room for" {
   expect step_for(breakfast(["fish figs", "fish figs", "figs fish", "figs fish", "figs fish"]), [0])
     == "Audrey is attached, or Cynthia, Doris and Ernest would all be tasting fish from Beryl, who has only two sides."

@@ -11,9 +11,10 @@ import ./ring {
 
 // Why a snake can't be the stranger.
 pub type Reason =
-  | by_olive(Olive)         // The wrong number of real snakes would have objected.
-  | needed_by(Snake, Food)  // That snake would have nobody to get this taste from.
-  | would_crowd(Snake)      // That snake couldn't lie beside all those who'd need it.
+  | by_olive(Olive)            // The wrong number of real snakes would have objected.
+  | caught_lying(Snake, Food)  // That snake can't have this taste at all, so it's the stranger.
+  | needed_by(Snake, Food)     // That snake would have nobody to get this taste from.
+  | would_crowd(Snake)         // That snake couldn't lie beside all those who'd need it.
 
 // Why one real snake can't be tasting another.
 pub type Obstacle = tastes_other_dishes | ignored_olive
@@ -40,6 +41,11 @@ pub fn could_supply(evidence: Evidence, eater: Snake, food: Food, taster: Snake)
 fn is_cleared_by(olive: Olive, suspect: Snake) -> Bool {
   real_objectors = everyone.count(snake => snake != suspect and olive.objectors.has(snake))
   real_objectors != if olive.eater == suspect { 0 } else { 2 }
+}
+
+fn is_made_up(evidence: Evidence, taster: Snake, food: Food) -> Bool {
+  sides = evidence.tastes(taster).sides_with(food)
+  sides > 0 and everyone.count(eater => could_supply(evidence, eater, food, taster)) < sides
 }
 
 fn is_needed(evidence: Evidence, suspect: Snake, taster: Snake, food: Food) -> Bool {
@@ -76,6 +82,7 @@ fn would_crowd(evidence: Evidence, suspect: Snake, host: Snake) -> Bool {
 pub spec fn reason_applies(evidence: Evidence, suspect: Snake, reason: Reason) -> Bool {
   match reason {
     :by_olive(olive) => evidence.olives.has(olive) and is_cleared_by(olive, suspect)
+    :caught_lying(liar, food) => liar != suspect and is_made_up(evidence, liar, food)
     :needed_by(taster, food) =>
       is_needed(evidence, suspect, taster, food) and could_supply(evidence, suspect, food, taster)
     :would_crowd(host) => would_crowd(evidence, suspect, host)
@@ -106,7 +113,9 @@ pub fn reason_to_clear(evidence: Evidence, suspect: Snake) -> Reason? {
 
   for taster in everyone {
     for food in Food.all {
-      if is_needed(evidence, suspect, taster, food) { return :needed_by(taster, food) }
+      if is_needed(evidence, suspect, taster, food) {
+        return lie_or_need(evidence, suspect, taster, food)
+      }
     }
   }
 
@@ -115,6 +124,22 @@ pub fn reason_to_clear(evidence: Evidence, suspect: Snake) -> Reason? {
   }
 
   none
+}
+
+// Everyone seems to be needed for a taste that nobody can give, so a lie is looked for first.
+fn lie_or_need(evidence: Evidence, suspect: Snake, taster: Snake, food: Food) -> Reason {
+  proved require is_needed(evidence, suspect, taster, food)
+
+  claim reason_applies(evidence, suspect, result)
+
+  for liar in everyone {
+    for taste in Food.all {
+      if liar != suspect and is_made_up(evidence, liar, taste) { return :caught_lying(liar, taste) }
+    }
+  }
+
+  prove not is_made_up(evidence, taster, food)
+  :needed_by(taster, food)
 }
 
 pub fn suspects(evidence: Evidence) -> List<Snake> {

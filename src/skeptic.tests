@@ -39,8 +39,14 @@ pub fn Skeptic.check(self, step: Str) -> List<Snake> {
   sentences = rest.trim_suffix(".").split('.').list()
   argument = sentences[0]
   exclusions = sentences[1..].flat_map(sentence => @check_excuse(sentence))
+
+  // "Too" says that the cleared snakes ate the same, which a liar's step has nothing to do with.
+  is_about_a_lie = argument.contains("making things up")
+  expect sentences[1..].all(sentence => sentence.contains(" too, ") != is_about_a_lie)
   for suspect in cleared {
-    if argument.contains("couldn't be tasting") {
+    if is_about_a_lie {
+      @check_lie(argument, suspect, exclusions)
+    } else if argument.contains("couldn't be tasting") {
       @check_need(argument, suspect, exclusions)
     } else if argument.contains("be tasting") {
       @check_crowd(argument, suspect, exclusions)
@@ -66,10 +72,21 @@ fn Skeptic.check_olive(self, argument: Str, suspect: Snake) {
   }
 }
 
-fn Skeptic.check_need(self, argument: Str, suspect: Snake, exclusions: [Exclusion]) {
+// Reads who is said to taste what, and on how many sides.
+fn Skeptic.check_taste(self, argument: Str, suspect: Snake) -> (Snake, Food, Int) {
   ([taster], [food]) = (@snakes_in(argument), foods_in(argument)) else panic("one snake, one food")
   sides = if argument.contains("on both sides") { 2 } else { 1 }
   expect taster != suspect and @said(taster).count(each => each == food) == sides
+  (taster, food, sides)
+}
+
+fn Skeptic.check_lie(self, argument: Str, suspect: Snake, exclusions: [Exclusion]) {
+  (liar, food, sides) = @check_taste(argument, suspect)
+  expect @sources(liar, food, none, exclusions).size < sides
+}
+
+fn Skeptic.check_need(self, argument: Str, suspect: Snake, exclusions: [Exclusion]) {
+  (taster, food, sides) = @check_taste(argument, suspect)
   expect @sources(taster, food, suspect, exclusions).size < sides
 
   // The "or" says that this snake makes the difference, so with it there must be sources enough.
@@ -114,7 +131,7 @@ fn Skeptic.sources(
 
 // As in "Beryl ate fish too, but didn't taste Cynthia's olive".
 fn Skeptic.check_excuse(self, sentence: Str) -> List<Exclusion> {
-  (subject, some(why)) = sentence.cut_text(" too, but ") else panic("an excuse has a but")
+  (subject, some(why)) = sentence.cut_text(", but ") else panic("an excuse has a but")
   [taster] = @snakes_in(why) else panic("one taster")
   eaters = @snakes_in(subject)
   for eater in eaters {

@@ -63,6 +63,15 @@ proof fn nobody_needs(ring: Ring, evidence: Evidence, taster: Snake, food: Food)
   }
 }
 
+// A snake that Medusa calls a liar is the stranger, whichever ring is the true one.
+pub proof fn only_the_stranger_is_caught(ring: Ring, evidence: Evidence, liar: Snake, food: Food) {
+  require is_honest(ring, evidence), is_made_up(evidence, liar, food)
+
+  claim liar == ring.stranger()
+
+  nobody_needs(ring, evidence, liar, food)
+}
+
 proof fn dependent_is_neighbor(ring: Ring, evidence: Evidence, guest: Snake, host: Snake) {
   require is_honest(ring, evidence), depends_on(evidence, guest, host, ring.stranger())
 
