@@ -137,3 +137,10 @@ test "hints admit it when the olives have been wasted" with scenarios {
     expect replies("o d\no f\no e\n{hints}").contains("I can't get any further.")
   })
 }
+
+// In seed 1, the snake whose initial is I is Ingrid.
+test "giving in doesn't feed Ingrid" with scenarios {
+  with_tool(() => {
+    expect replies("give in\n", seed: 1).contains("You have 3 olives.")
+  })
+}
