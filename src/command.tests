@@ -27,3 +27,48 @@ test "a line that isn't clear is refused" {
   expect read(each("name Basil", "olive Beryls", "name b?", "olive 2")) fails :no_such_snake
   expect read(each("name a snake", "olive a b", "give a olive", "n b", "é")) fails :not_a_command
 }
+
+// Every way to spend an olive or the guess.
+const spendings: List<Text> = [
+  "olive WHO",
+  "o WHO",
+  "give WHO",
+  "feed WHO",
+  "olive to WHO",
+  "olive for WHO",
+  "give WHO an olive",
+  "feed WHO an olive",
+  "give olive WHO",
+  "give olive to WHO",
+  "give an olive to WHO",
+  "name WHO",
+  "accuse WHO",
+]
+
+// The help offers a snake's name or its initial. Any other piece of a name may be a plain word, as
+// "in", "joy", "go" and "do" are.
+test "nothing is spent on a snake that the player didn't call as the help says" {
+  cast = Cast.new(each(0..20), :plain)
+  for snake in everyone {
+    name = cast.name(snake).lower_ascii()
+    for start in 0..name.size {
+      for end in start + 1..=name.size {
+        word = name[start..end]
+        called = everyone.first_where(
+          each => [cast.name(each), cast.name(each)[..1]].any(it => it.equals_no_case_ascii(word))
+        )
+        for spending in spendings {
+          expect spent_on(spending.replace("WHO", word), cast) == called
+        }
+      }
+    }
+  }
+}
+
+fn spent_on(line: Str, cast: Cast) -> Snake? {
+  command = parse(line, cast) catch _ { return none }
+  match command {
+    :olive(snake) | :name(snake) => snake
+    else => none
+  }
+}
