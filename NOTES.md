@@ -22,7 +22,8 @@
 - A real snake that says nothing about an olive didn't taste it. At breakfast, silence proves nothing.
 - The stranger pretends to taste about one olive in three, and never its own. The seed decides which.
 - A snake can't have a second olive, since it would tell nothing new.
-- Any start of a name will do, in any case. A name by itself neither feeds nor accuses.
+- A snake answers to its whole name or its initial, in any case. A name by itself neither feeds nor
+  accuses.
 - Hints are free, and use only what the player has heard.
 - The ending follows the player's olives for as long as they were sure to work, and then says what
   better ones would have shown. Its last line says whether a right name was certain or lucky.

@@ -37,7 +37,11 @@ pub fn parse(line: Str, cast: Cast) -> Command {
   }
 }
 
-// Any start of a name will do, since no two have the same initial.
+// An initial will do, since no two share one. A longer start of a name may be a plain word, as in
+// "give in".
 fn find(word: Str, cast: Cast) -> Snake? {
-  everyone.first_where(snake => cast.name(snake).lower_ascii().starts_with(word))
+  everyone.first_where(snake => {
+    name = cast.name(snake).lower_ascii()
+    word == name or (word.size == 1 and name.starts_with(word))
+  })
 }

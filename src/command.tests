@@ -5,7 +5,7 @@ test "there are several ways to give an olive" {
   line = each(
     "olive Beryl",
     " O  b ",
-    "feed BER",
+    "feed BERYL",
     "give Beryl an olive.",
     "give an olive to beryl",
     "olive to b",
@@ -24,7 +24,9 @@ test "a line that isn't clear is refused" {
   expect read("Beryl") fails :only_a_name(1)
   expect read("olive") fails :olive_for_nobody
   expect read("name") fails :name_of_nobody
-  expect read(each("name Basil", "olive Beryls", "name b?", "olive 2")) fails :no_such_snake
+  expect read(
+    each("name Basil", "olive Beryls", "feed BER", "name b?", "olive 2")
+  ) fails :no_such_snake
   expect read(each("name a snake", "olive a b", "give a olive", "n b", "é")) fails :not_a_command
 }
 
