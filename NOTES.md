@@ -25,7 +25,8 @@
 - A snake answers to its whole name or its initial, in any case. A name by itself neither feeds nor
   accuses.
 - Hints are free, and use only what the player has heard.
-- The ending follows the player's olives for as long as they were sure to work, and then says what
-  better ones would have shown. Its last line says whether a right name was certain or lucky.
+- The ending follows the player's olives up to the last point from which Medusa could surely have
+  finished, and then says what her own would have shown. Its last line says whether a right name was
+  certain or lucky.
 - Quitting, or the end of input, doesn't give the answer away.
 - The exit code is 0 however the game ends, and 2 for a wrong option or input that can't be read.

@@ -3,7 +3,9 @@
 import random { Rng }
 import ./breakfast { is_fair, olive_count, serve }
 import ./evidence { Evidence, Olive, Snake, everyone }
-import ./plan { best_eater, can_settle, has_plan, plan_has_next_olive, plan_survives_olive }
+import ./plan {
+  best_eater, can_settle, has_plan, needs_no_luck, plan_has_next_olive, plan_survives_olive,
+}
 import ./reasoning { suspects }
 import ./ring { Ring, could_answer, is_honest }
 import ./search { ring_without }
@@ -37,6 +39,18 @@ pub type Ending {
   claim is_honest(@ring, @evidence) and is_honest(@ring, @solution)
   claim @solution.reports == @evidence.reports and @solution.olives.size <= olive_count
   claim suspects(@solution) == [@ring.stranger()]
+  claim adds_no_luck(@solution, @evidence)
+
+// Each olive in the solution is one that the player gave, or was sure to work at that point.
+spec fn adds_no_luck(solution: Evidence, heard: Evidence) -> Bool {
+  every at in 0..solution.olives.size {
+    heard.olives.has(solution.olives[at]) or any earlier: Evidence {
+      earlier.reports == solution.reports
+        and earlier.olives == solution.olives[..at]
+        and needs_no_luck(earlier, solution.olives[at].eater, olive_count - at)
+    }
+  }
+}
 
 // The stranger is drawn only after breakfast is fixed, from all who could be. So no habit of the
 // snakes' reports, such as how many tastes they name, makes one suspect likelier than another.
@@ -104,10 +118,12 @@ pub fn Game.name(take self, named: Snake) -> Ending {
   Ending { named, ring: @ring, evidence: @evidence, solution: @solution() }
 }
 
-// Follows the player's olives for as long as they were sure to work, and the plan's from there.
+// Follows the player's olives up to the last point from which the plan was sure to finish, even if
+// it took luck to get there, and the plan's from then on.
 fn Game.solution(self) -> Evidence {
   claim result.reports == @evidence.reports and result.olives.size <= olive_count
   claim is_honest(@ring, result) and suspects(result) == [@ring.stranger()]
+  claim adds_no_luck(result, @evidence)
 
   var solution = copy @evidence
   while not can_settle(solution, olive_count - solution.olives.size) {
@@ -121,6 +137,7 @@ fn Game.solution(self) -> Evidence {
   while suspects(solution).size > 1 {
     // No answer that the ring gives can derail the plan.
     invariant has_plan(solution, olive_count - solution.olives.size)
+    invariant solution.reports == @evidence.reports and adds_no_luck(solution, @evidence)
     decreases olive_count - solution.olives.size
 
     olives_left = olive_count - solution.olives.size

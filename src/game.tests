@@ -118,3 +118,20 @@ test "a second helping and a fourth olive are refused" {
   _ = game.give_olive(2)
   expect game.give_olive(3) fails :no_olives_left
 }
+
+test "the solution keeps all that it can of the player's olives, and adds only sure ones" {
+  set_time_limit(120s)
+  seed = each(0..32)
+  var game = Game.deal(seed), rng = random.new(seed), kept = copy game.evidence
+  for eater in rng.sample(everyone, seed % 4) {
+    _ = game.give_olive(eater)
+    if can_settle(game.evidence, game.olives_left()) { kept = copy game.evidence }
+  }
+
+  solution = game.name(0).solution
+  expect solution.olives.first_items(kept.olives.size) == kept.olives
+  for olive in solution.olives[kept.olives.size..] {
+    expect best_eater(kept, 3 - kept.olives.size) == olive.eater
+    kept.olives.push(olive)
+  }
+}
