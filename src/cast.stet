@@ -41,6 +41,8 @@ pub type Cast { seed: Int, names: List<Text>, crayons: List<Crayon>, palette: Co
   claim @names.size == snake_count and @crayons.size == snake_count
 
 pub fn Cast.new(seed: Int, palette: ColorSupport) -> Cast uses nothing {
+  claim never panics
+
   var rng = generator(seed, :casting, 0)
   var names = List<Text>(), crayons = copy Crayon.all
   for choices in names_by_initial { names.push(pick(edit rng, choices)) }

@@ -66,6 +66,11 @@ fn play(take game: Game, cast: Cast, seed: Int) uses Console, Stdin, files.read 
 
   claim before Game.name(_, named) { last command.parse returned :name(asked) and asked == named }
 
+  // Nor does the player leave, except by quitting or at the end of the input.
+  claim before scenes.write_leaving(_, _) {
+    last command.parse returned :quit or last io.Reader.read_line returned none
+  }
+
   var hints = Hints.new(), input = io.stdin(), page = opening(game, cast, seed)
   loop {
     invariant keeps_suspects(hints.in_doubt, game.evidence)
