@@ -113,13 +113,7 @@ fn crowd_argument(cast: Cast, evidence: Evidence, host: Snake, suspect: Snake) -
       each => evidence.tastes(host).sides_with(each)
         > guests.count(guest => evidence.dish(guest) == each)
     ) else panic("the guests don't account for the host's tastes")
-    amount = if guests.any(guest => evidence.dish(guest) == unmet) {
-      "second taste"
-    } else {
-      "taste"
-    }
-
-    "{cast.list(guests)} would both be tasting {food} from {cast.name(host)}, who'd have no side left for its own {amount} of {unmet}."
+    "{cast.list(guests)} would both be tasting {food} from {cast.name(host)}, who'd have no side left for its own taste of {unmet}."
   }
 
   others = evidence.eaters(food).filter(eater => eater != host and eater != suspect)

@@ -52,6 +52,12 @@ test "a crowded snake's step says what there's no room for" {
     == "Audrey is attached, or Cynthia and Doris would both be tasting fish from Beryl, who'd have no side left for its own taste of figs."
 }
 
+test "a host that tastes one food twice isn't crowded by a guest that it can't be tasting" {
+  evidence = breakfast(["fish figs", "fish figs figs", "figs fish", "eggs fish"])
+  expect step_for(evidence, [0])
+    == "Audrey is attached, or Doris couldn't be tasting fish. Beryl ate fish too, but tastes only figs, and Doris ate eggs."
+}
+
 // Any breakfast at which the ring tells the truth, whether or not it's a fair one.
 fn honest_breakfast(edit rng: random.Rng, ring: Ring) -> Evidence {
   menu = Food.all[..rng.between(2, 6)]

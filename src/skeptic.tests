@@ -107,9 +107,8 @@ fn Skeptic.check_crowd(self, argument: Str, suspect: Snake, exclusions: [Exclusi
   if after.contains("only two sides") {
     expect guests.size > 2
   } else {
-    supplied = guests.count(guest => @ate(guest) == foods[1])
-    expect guests.size == 2 and @said(host).count(each => each == foods[1]) > supplied
-    expect after.contains("second taste") == (supplied == 1)
+    expect guests.size == 2 and @said(host).has(foods[1])
+    expect guests.all(guest => @ate(guest) != foods[1])
   }
 }
 
