@@ -6,6 +6,13 @@
 - **What happens after a wrong name?** The game ends, and explains itself. With a second try,
   naming snakes in turn would beat reasoning.
 - **How many are "your last few olives"?** Three.
+- **Must the ending explain what your own olives proved?** It's taken that any route to the stranger
+  will do. Medusa takes only short steps, so she may say "or guess" where every ring but the
+  stranger's is ruled out. The last line then says "You had heard enough", without showing how.
+  The alternatives are longer steps, or a last line that judges only by the short ones.
+- **May a snake complain of the food that it's eating?** It may, and it means a neighbor's helping.
+  So an ending can say that Ernest "couldn't be tasting onions" while it bolts them. The rules imply
+  this and don't spell it out. Dealing could avoid it, which would change the seeds' games.
 
 ## Rules that must always hold
 1. A real snake never lies about a taste, and both neighbors of a real snake object to its olive.
