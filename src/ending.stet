@@ -106,12 +106,9 @@ fn write_reasoning(edit page: Page, cast: Cast, ending: Ending) -> List<Snake> {
   var known = ending.solution.at_breakfast(), in_doubt = copy everyone[..]
   write_steps(edit page, cast, known, edit in_doubt)
 
-  for at, olive in ending.solution.olives {
-    invariant known.reports == ending.solution.reports
-      and known.olives == ending.solution.olives[..at]
+  for olive in ending.solution.olives {
     invariant keeps_suspects(in_doubt, known) and has_only_suspects(in_doubt, known)
 
-    proof suspects_only_shrink(known, ending.solution)
     prove in_doubt.has(ending.ring.stranger())
     if in_doubt.size == 1 { return in_doubt }
     eater = cast.name(olive.eater)

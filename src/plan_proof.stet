@@ -112,6 +112,7 @@ pub proof fn plan_has_next_olive(evidence: Evidence, olives: Int) {
       prove every later: Evidence {
         if later.is_after(evidence, olive) { has_plan(later, olives - 1) }
       } by {
+        // Somebody objected, so there's one suspect fewer for the olives that are left.
         objection_clears_eater(
           later,
           olive,
@@ -152,7 +153,6 @@ proof fn answer_is_foreseen(ring: Ring, evidence: Evidence, olive: Olive) {
   spec low = min(ring.left(eater), ring.right(eater))
   spec high = max(ring.left(eater), ring.right(eater))
   neighbors_could_be(ring, evidence, eater, low)
-  prove every snake: Snake { ring.tastes(snake, eater) == (snake == low or snake == high) }
 
   answer_has_shape(olive, low, high, ring.stranger(), suspects(evidence))
 }

@@ -41,6 +41,8 @@ pub proof fn fed_suspect_is_alone(evidence: Evidence, eater: Snake) {
 
   if evidence.olives.first_where(each => each.eater == eater) is some(olive) {
     prove not is_cleared_by(olive, eater)
+
+    // Nobody else objected, or the eater would have been cleared.
     prove every snake in olive.objectors { snake == eater } by {
       if snake != eater { objection_clears_eater(evidence, olive, snake) }
     }

@@ -136,6 +136,8 @@ proof fn objectors_make_an_answer(ring: Ring, eater: Snake, is_bluffing: Bool, o
 
   if objectors.size > 0 {
     prove objectors.has(objectors[0])
+
+    // So the eater isn't the stranger, whose olive nobody tastes or bluffs about.
     nobody_tastes_the_stranger(ring, objectors[0])
   }
 
