@@ -1,11 +1,6 @@
 # Notes
 
 ## Open questions about the spec
-- **Is "the answer" the stranger, or the whole ring?** It's taken to be the stranger. Reasoning
-  always settles who that is, but may leave some of the ring's order open. The ending shows the ring.
-- **What happens after a wrong name?** The game ends, and explains itself. With a second try,
-  naming snakes in turn would beat reasoning.
-- **How many are "your last few olives"?** Three.
 - **Must the ending explain what your own olives proved?** It's taken that any route to the stranger
   will do. Medusa takes only short steps, so she may say "or guess" where every ring but the
   stranger's is ruled out. The last line then says "You had heard enough", without showing how.
@@ -24,6 +19,7 @@
 7. The same seed and the same commands give the same morning.
 
 ## Other rules that a player would notice
+- The answer is the stranger. Reasoning may leave some of the ring's order open, and the ending shows it.
 - Everyone's dish is in plain view. Four snakes name both of their tastes and eight name one, and the
   stranger may be of either kind.
 - A real snake that says nothing about an olive didn't taste it. At breakfast, silence proves nothing.
