@@ -144,3 +144,13 @@ test "giving in doesn't feed Ingrid" with scenarios {
     expect replies("give in\n", seed: 1).contains("You have 3 olives.")
   })
 }
+
+test "the rules and the steps say that a snake's own mouthful doesn't count" with scenarios {
+  with_tool(() => {
+    rule = "A snake's complaint is never about its own mouthful."
+    expect run_command("--seed 7").stdout.words().list().join(" ").count(rule) == 1
+    text = replies("help\nname Hilda\n")
+    expect text.count(rule) == 1
+    expect text.contains("Doris is attached, or Ernest couldn't be tasting onions from a neighbor.")
+  })
+}
