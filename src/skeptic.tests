@@ -77,6 +77,10 @@ fn Skeptic.check_taste(self, argument: Str, suspect: Snake) -> (Snake, Food, Int
   ([taster], [food]) = (@snakes_in(argument), foods_in(argument)) else panic("one snake, one food")
   sides = if argument.contains("on both sides") { 2 } else { 1 }
   expect taster != suspect and @said(taster).count(each => each == food) == sides
+
+  // A snake surely can taste what's in its own mouth, so the step has to say that it means
+  // another's.
+  expect argument.contains("from a neighbor") == (@ate(taster) == food)
   (taster, food, sides)
 }
 
