@@ -5,9 +5,6 @@
   will do. Medusa takes only short steps, so she may say "or guess" where every ring but the
   stranger's is ruled out. The last line then says "You had heard enough", without showing how.
   The alternatives are longer steps, or a last line that judges only by the short ones.
-- **May a snake complain of the food that it's eating?** It may, and it means a neighbor's helping.
-  So an ending can say that Ernest "couldn't be tasting onions" while it bolts them. The rules imply
-  this and don't spell it out. Dealing could avoid it, which would change the seeds' games.
 
 ## Rules that must always hold
 1. A real snake never lies about a taste, and both neighbors of a real snake object to its olive.
@@ -22,6 +19,8 @@
 - The answer is the stranger. Reasoning may leave some of the ring's order open, and the ending shows it.
 - Everyone's dish is in plain view. Four snakes name both of their tastes and eight name one, and the
   stranger may be of either kind.
+- A snake may complain of the food that it's eating, but never means its own mouthful. The rules say
+  so, and a step which denies a snake the taste of its own dish says "from a neighbor".
 - A real snake that says nothing about an olive didn't taste it. At breakfast, silence proves nothing.
 - The stranger pretends to taste about one olive in three, and never its own. The seed decides which.
 - A snake can't have a second olive, since it would tell nothing new.

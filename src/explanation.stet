@@ -100,7 +100,8 @@ fn need_argument(cast: Cast, evidence: Evidence, taster: Snake, food: Food) -> T
 
 fn tasting(evidence: Evidence, taster: Snake, food: Food) -> Text {
   sides = if evidence.tastes(taster).sides_with(food) == 2 { " on both sides" } else { "" }
-  "tasting {food}{sides}"
+  source = if evidence.dish(taster) == food { " from a neighbor" } else { "" }
+  "tasting {food}{source}{sides}"
 }
 
 fn crowd_argument(cast: Cast, evidence: Evidence, host: Snake, suspect: Snake) -> Text {

@@ -39,7 +39,7 @@ pub fn write_help(edit page: Page) {
 
 fn write_rules(edit page: Page) {
   page.item(
-    "* Her own snakes grow in a ring, somewhere under the tangle. Each tastes what its two neighbors swallow, and never lies about a taste, though it may mention only one of the two."
+    "* Her own snakes grow in a ring, somewhere under the tangle. Each tastes what its two neighbors swallow, and never lies about a taste, though it may mention only one of the two. A snake's complaint is never about its own mouthful."
   )
   page.item(
     "* The stranger tastes nothing of theirs, and makes its complaints up. Nobody ever tastes what it eats."
