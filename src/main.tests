@@ -154,3 +154,12 @@ test "the rules and the steps say that a snake's own mouthful doesn't count" wit
     expect text.contains("Doris is attached, or Ernest couldn't be tasting onions from a neighbor.")
   })
 }
+
+test "a step says once what Doris tastes, and rules Doris out for both who need onions"
+    with scenarios {
+  with_tool(() => {
+    expect replies("name Hilda\n").contains(
+      "Audrey is attached, or Doris, Ivor and Lois would all be tasting onions from Ernest, who has only two sides. Doris ate onions too, but tastes only cheese and onions, while Ivor ate fish and Lois ate eggs. *"
+    )
+  })
+}
