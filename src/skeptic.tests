@@ -36,6 +36,7 @@ fn Skeptic.objectors(self, eater: Snake) -> List<Snake> {
 pub fn Skeptic.check(self, step: Str) -> List<Snake> {
   (subject, some(rest)) = step.cut_text(" attached") else panic("a step says who is attached")
   cleared = @snakes_in(subject)
+  @check_each_dish_is_told_once(step)
   sentences = rest.trim_suffix(".").split('.').list()
   argument = sentences[0]
   exclusions = sentences[1..].flat_map(sentence => @check_excuse(sentence))
@@ -56,6 +57,23 @@ pub fn Skeptic.check(self, step: Str) -> List<Snake> {
   }
 
   cleared
+}
+
+// An excuse begins with its eater's dish, so this also catches a second excuse for one eater.
+fn Skeptic.check_each_dish_is_told_once(self, step: Str) {
+  var told = Set<Snake>(), subject = List<Snake>()
+  for word in step.words() {
+    if word == "ate" {
+      expect subject.all(snake => not told.has(snake))
+      told.extend(subject)
+    }
+
+    if not word.ends_with(".") and @snakes_in(word) is [snake] {
+      subject.push(snake)
+    } else if word != "and" {
+      subject.clear()
+    }
+  }
 }
 
 fn Skeptic.check_olive(self, argument: Str, suspect: Snake) {
