@@ -27,6 +27,7 @@
 - A snake answers to its whole name or its initial, in any case. A name by itself neither feeds nor
   accuses.
 - Hints are free, and use only what the player has heard.
+- A step says once what a snake ate and tastes, and names together everyone whom that rules out.
 - The ending follows the player's olives up to the last point from which Medusa could surely have
   finished, and then says what her own would have shown. Its last line says whether a right name was
   certain or lucky.

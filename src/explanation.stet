@@ -90,12 +90,12 @@ fn olive_argument(cast: Cast, olive: Olive) -> Text {
 
 fn lie_argument(cast: Cast, evidence: Evidence, liar: Snake, food: Food) -> Text {
   "{cast.name(liar)} can't be {tasting(evidence, liar, food)}, so it's the one making things up."
-    + exclusions(cast, evidence, liar, evidence.eaters(food), "ate {food}")
+    + exclusions(cast, evidence, [liar], evidence.eaters(food), "ate {food}")
 }
 
 fn need_argument(cast: Cast, evidence: Evidence, taster: Snake, food: Food) -> Text {
   "{cast.name(taster)} couldn't be {tasting(evidence, taster, food)}."
-    + exclusions(cast, evidence, taster, evidence.eaters(food), "ate {food} too")
+    + exclusions(cast, evidence, [taster], evidence.eaters(food), "ate {food} too")
 }
 
 fn tasting(evidence: Evidence, taster: Snake, food: Food) -> Text {
@@ -107,7 +107,7 @@ fn tasting(evidence: Evidence, taster: Snake, food: Food) -> Text {
 fn crowd_argument(cast: Cast, evidence: Evidence, host: Snake, suspect: Snake) -> Text {
   guests = dependents(evidence, host, suspect)
   food = evidence.dish(host)
-  var text = if guests.size > 2 {
+  text = if guests.size > 2 {
     "{cast.list(guests)} would all be tasting {food} from {cast.name(host)}, who has only two sides."
   } else {
     unmet = Food.all.first_where(
@@ -118,40 +118,66 @@ fn crowd_argument(cast: Cast, evidence: Evidence, host: Snake, suspect: Snake) -
   }
 
   others = evidence.eaters(food).filter(eater => eater != host and eater != suspect)
-  for guest in guests {
-    text += exclusions(cast, evidence, guest, others, "ate {food} too")
-  }
-
-  text
+  text + exclusions(cast, evidence, guests, others, "ate {food} too")
 }
 
-// Says why some of these eaters are no use to the taster, as in "Beryl {ate}, but ...".
-fn exclusions(cast: Cast, evidence: Evidence, taster: Snake, eaters: [Snake], ate: Str) -> Text {
-  var eaters_by_excuse = Map<Text, List<Snake>>()
+// Says why some of these eaters are no use to the tasters, as in "Beryl {ate}, but ...". It's one
+// sentence, so that nobody's dish or tastes need be told twice.
+fn exclusions(cast: Cast, evidence: Evidence, tasters: [Snake], eaters: [Snake], ate: Str) -> Text {
+  var eaters_by_excuse = Map<Text, List<Snake>>(), excused = List<Snake>()
   for eater in eaters {
-    if eater != taster and excuse(cast, evidence, taster, eater) is some(why) {
+    for why in excuses(cast, evidence, tasters, eater) {
       eaters_by_excuse.get_or_insert(why, []).push(eater)
+      excused.push_unique(eater)
     }
   }
 
-  sentences = eaters_by_excuse.map((why, excused) => {
-    agreeing = if excused.size == 1 { why } else { why.replace("tastes only", "taste only") }
-    " {cast.list(excused)} {ate}, but {agreeing}."
+  if excused.is_empty() { return "" }
+  are_alike = eaters_by_excuse.all((_, group) => group == excused)
+  clauses = eaters_by_excuse.map((why, group) => {
+    agreeing = if group.size == 1 { why } else { why.replace("tastes only", "taste only") }
+    if are_alike { agreeing } else { "{cast.list(group)} {agreeing}" }
   })
 
-  sentences.join("")
+  // What an eater tastes is only an excuse beside what the taster ate.
+  untasted = tasters.filter(
+    taster => not excused.has(taster)
+      and excused.any(eater => obstacle(evidence, eater, taster) == :tastes_other_dishes)
+  )
+  dishes = dishes_eaten(cast, evidence, untasted)
+  joint = if clauses.size == 1 and untasted.size == 1 { "and" } else { "while" }
+  contrast = if untasted.is_empty() { "" } else { ", {joint} {dishes}" }
+  " {cast.list(excused)} {ate}, but {clauses.join(", and ")}{contrast}."
 }
 
-fn excuse(cast: Cast, evidence: Evidence, taster: Snake, eater: Snake) -> Text? {
-  name = cast.name(taster)
-  match (obstacle(evidence, eater, taster), obstacle(evidence, taster, eater)) {
-    (some(:tastes_other_dishes), _) =>
-      "tastes only {foods_tasted(evidence, eater)}, and {name} ate {evidence.dish(taster)}"
-    (some(:ignored_olive), _) => "didn't taste {name}'s olive"
-    (none, some(:ignored_olive)) => "had an olive that {name} didn't taste"
-    // The taster does taste this eater's food, so its other tastes are no obstacle.
-    (none, some(:tastes_other_dishes) | none) => none
+// The tasters do taste this eater's food, so their other tastes are no obstacle.
+fn excuses(cast: Cast, evidence: Evidence, tasters: [Snake], eater: Snake) -> List<Text> {
+  var ignored = List<Snake>(), ignorers = List<Snake>(), tastes_other_dishes = false
+  for taster in tasters {
+    if taster == eater { continue }
+    match obstacle(evidence, eater, taster) {
+      some(:tastes_other_dishes) => tastes_other_dishes = true
+      some(:ignored_olive) => ignored.push(taster)
+      none => if obstacle(evidence, taster, eater) == :ignored_olive { ignorers.push(taster) }
+    }
   }
+
+  var whys = List<Text>()
+  if not ignored.is_empty() { whys.push("didn't taste {cast.list(ignored, "or")}'s olive") }
+  if not ignorers.is_empty() {
+    whys.push("had an olive that {cast.list(ignorers)} didn't taste")
+  }
+
+  if tastes_other_dishes { whys.push("tastes only {foods_tasted(evidence, eater)}") }
+  whys
+}
+
+// As in "Ivor ate fish and Lois ate eggs".
+fn dishes_eaten(cast: Cast, evidence: Evidence, snakes: [Snake]) -> Text {
+  snakes
+    .group_by(snake => evidence.dish(snake))
+    .map((food, eaters) => "{cast.list(eaters)} ate {food}")
+    .join(" and ")
 }
 
 fn foods_tasted(evidence: Evidence, snake: Snake) -> Text {

@@ -52,6 +52,15 @@ test "a crowded snake's step says what there's no room for" {
     == "Audrey is attached, or Cynthia and Doris would both be tasting fish from Beryl, who'd have no side left for its own taste of figs."
 }
 
+test "a step tells each dish once, and names together those whom it rules out" {
+  expect step_for(breakfast(["fish figs", "fish figs figs", "eggs fish", "fish figs fish"]), [0])
+    == "Audrey is attached, or Cynthia couldn't be tasting fish. Beryl and Doris ate fish too, but Beryl tastes only figs, and Doris tastes only figs and fish, while Cynthia ate eggs."
+
+  evidence = breakfast(["fish figs", "fish figs", "eggs fish", "eggs fish", "fish figs figs"])
+  expect step_for(evidence, [0])
+    == "Audrey is attached, or Cynthia and Doris would both be tasting fish from Beryl, who'd have no side left for its own taste of figs. Ernest ate fish too, but tastes only figs, while Cynthia and Doris ate eggs."
+}
+
 test "a host that tastes one food twice isn't crowded by a guest that it can't be tasting" {
   evidence = breakfast(["fish figs", "fish figs figs", "figs fish", "eggs fish"])
   expect step_for(evidence, [0])

@@ -150,22 +150,56 @@ fn Skeptic.sources(
   )
 }
 
-// As in "Beryl ate fish too, but didn't taste Cynthia's olive".
+// As in "Beryl ate fish too, but didn't taste Cynthia's olive, and tastes only figs, while Doris
+// ate eggs". A clause is about all the sentence's eaters, unless it names some of them.
 fn Skeptic.check_excuse(self, sentence: Str) -> List<Exclusion> {
-  (subject, some(why)) = sentence.cut_text(", but ") else panic("an excuse has a but")
-  [taster] = @snakes_in(why) else panic("one taster")
-  eaters = @snakes_in(subject)
-  for eater in eaters {
-    expect foods_in(subject) == [@ate(eater)]
-    if why.cut_text(", and ") is (only, some(dish)) {
-      expect @said(eater).size == 2 and Set.of(foods_in(only)) == Set.of(@said(eater))
-      expect foods_in(dish) == [@ate(taster)] and not @said(eater).has(@ate(taster))
-    } else if why.starts_with("didn't taste") {
-      expect not @objectors(taster).has(eater)
-    } else {
-      expect why.starts_with("had an olive") and not @objectors(eater).has(taster)
+  (subject, some(rest)) = sentence.cut_text(", but ") else panic("an excuse has a but")
+  var with_dish_told = @check_dishes(subject), exclusions = List<Exclusion>()
+  var clauses = rest.replace(", while ", ", and ").split_text(", and ").map(clause => "{clause}")
+  if clauses[clauses.size - 1].contains(" ate ") {
+    with_dish_told.append(@check_dishes(clauses.pop() else panic("there is a clause")))
+  }
+
+  var with_tastes_told = Set<Snake>()
+  for clause in clauses {
+    verb = ["didn't taste ", "had an olive", "tastes only", "taste only"].first_where(
+      each => clause.contains(each)
+    ) else panic("no such excuse")
+    (before, some(after)) = clause.cut_text(verb) else panic("it has that verb")
+    eaters = @snakes_in(if before.is_empty() { subject } else { before })
+    for eater in eaters {
+      tasters = if verb == "didn't taste " {
+        expect @snakes_in(after).all(taster => not @objectors(taster).has(eater))
+        @snakes_in(after)
+      } else if verb == "had an olive" {
+        expect @snakes_in(after).all(taster => not @objectors(eater).has(taster))
+        @snakes_in(after)
+      } else {
+        expect @said(eater).size == 2 and Set.of(foods_in(after)) == Set.of(@said(eater))
+        expect not with_tastes_told.has(eater)
+        with_tastes_told.add(eater)
+        with_dish_told.filter(taster => not @said(eater).has(@ate(taster)))
+      }
+
+      expect @snakes_in(subject).has(eater) and not tasters.is_empty()
+      exclusions.append(tasters.map(taster => (taster, eater)))
     }
   }
 
-  eaters.map(eater => (taster, eater))
+  exclusions
+}
+
+// As in "Ivor ate fish and Lois ate eggs". Returns those whose dishes it tells.
+fn Skeptic.check_dishes(self, clause: Str) -> List<Snake> {
+  var eaters = List<Snake>()
+  for word in words_of(clause) {
+    eaters.append(@snakes_in(word))
+    if Food.from_name(word) is some(food) {
+      expect eaters.all(eater => @ate(eater) == food)
+      eaters.clear()
+    }
+  }
+
+  expect eaters.is_empty()
+  @snakes_in(clause)
 }
