@@ -163,3 +163,18 @@ test "a step says once what Doris tastes, and rules Doris out for both who need 
     )
   })
 }
+
+// Types these lines, and then asks for more hints than Medusa can have steps.
+fn hints_after(lines: Str, seed: Int) -> Text { replies("{lines}{"hint\n".repeat(12)}", seed) }
+
+test "hints go on until only those who could be the stranger are left" with scenarios {
+  set_time_limit(120s)
+  with_tool(() => {
+    expect hints_after("o Daphne\no Cedric\no Irene\n", 15).contains("That leaves only Fergus.")
+    expect hints_after("o Ernest\n", 4).contains("That leaves only Ingrid.")
+    expect hints_after("o Audrey\no Dennis\no Kitty\n", 104)
+      .contains("That leaves Edna and Hubert.")
+    expect hints_after("o Cedric\n", 15)
+      .contains("That leaves Daphne, Fergus, Hubert, Irene and Lois.")
+  })
+}
