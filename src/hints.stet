@@ -6,7 +6,8 @@ import ./evidence { Evidence, Snake, everyone }
 import ./explanation { method, next_step }
 import ./page { Page }
 import ./plan { best_eater }
-import ./reasoning { has_only_suspects, keeps_suspects }
+import ./reasoning { keeps_suspects }
+import ./ring { could_be_stranger }
 
 pub type Hints { pub readonly in_doubt: List<Snake> }
 
@@ -31,8 +32,8 @@ pub fn Hints.write_next(
 }
 
 fn advice(cast: Cast, evidence: Evidence, in_doubt: [Snake], olives_left: Size) -> Text {
-  // Those whom Medusa says are left are exactly the suspects, so a last one is the stranger.
-  proved require keeps_suspects(in_doubt, evidence) and has_only_suspects(in_doubt, evidence)
+  // Those whom Medusa says are left are exactly those who could be the stranger.
+  proved require every snake: Snake { in_doubt.has(snake) == could_be_stranger(evidence, snake) }
 
   if in_doubt.size == 1 {
     return "That leaves only {cast.list(in_doubt)}. You say it. I can't."
