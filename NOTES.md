@@ -14,6 +14,8 @@
 5. Manner never gives the stranger away: not its name, face, color, grudges or place in the quarrel.
 6. I never lose an olive or the game to a line that wasn't understood.
 7. The same seed and the same commands give the same morning.
+8. When Medusa has no step left, she has cleared every snake that can't be the stranger on what I've
+   heard, and no other.
 
 ## Other rules that a player would notice
 - The answer is the stranger. Reasoning may leave some of the ring's order open, and the ending shows it.
@@ -26,7 +28,8 @@
 - A snake can't have a second olive, since it would tell nothing new.
 - A snake answers to its whole name or its initial, in any case. A name by itself neither feeds nor
   accuses.
-- Hints are free, and use only what the player has heard.
+- Hints are free, and use only what the player has heard. She may fail to see a sure way to spend the
+  olives, but one that she calls sure needs no luck.
 - A step says once what a snake ate and tastes, and names together everyone whom that rules out.
 - The ending follows the player's olives up to the last point from which Medusa could surely have
   finished, and then says what her own would have shown. Its last line says whether a right name was

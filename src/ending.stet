@@ -1,7 +1,7 @@
 // What happens once a snake has been named.
 import ./cast { Cast, pick }
 import ./evidence { Evidence, Snake, everyone }
-import ./explanation { method, next_step }
+import ./explanation { method, plain_step }
 import ./game { Ending }
 import ./page { Page }
 import ./reasoning { has_only_suspects, keeps_suspects, suspects, suspects_only_shrink }
@@ -136,7 +136,7 @@ fn write_steps(edit page: Page, cast: Cast, known: Evidence, edit in_doubt: List
 
   claim keeps_suspects(in_doubt, known) and has_only_suspects(in_doubt, known)
 
-  while next_step(cast, known, edit in_doubt) is some(step) {
+  while plain_step(cast, known, edit in_doubt) is some(step) {
     decreases in_doubt.size
 
     page.item("* {step}")

@@ -5,14 +5,36 @@ import ./reasoning {
   Reason, dependents, has_only_suspects, keeps_suspects, obstacle, reason_applies, reason_to_clear,
   suspects,
 }
-import ./ring { Ring, is_honest }
+import ./ring { Ring, has_only_possible, is_honest, keeps_possible }
+import ./search { possible_strangers }
 
 pub const method: Str = "To clear a snake, suppose that it's the stranger. Then the other eleven are all telling the truth, and none of them tastes its dish."
 
 data Step { cleared: List<Snake>, reason: Reason }
 
-// Clears one or more of the snakes in doubt, and says why. Returns none if it can't clear any.
-pub fn next_step(cast: Cast, evidence: Evidence, edit in_doubt: List<Snake>) -> Text? {
+// Clears one or more of the snakes in doubt, and says why. Returns none if any of them could be the
+// stranger. Medusa is "I" in a hint, and is named in the ending, so `medusa_has` is "I have" or
+// "Medusa has".
+pub fn next_step(
+  cast: Cast,
+  evidence: Evidence,
+  edit in_doubt: List<Snake>,
+  medusa_has: Str,
+) -> Text? {
+  claim if keeps_possible(old in_doubt, evidence) { keeps_possible(in_doubt, evidence) }
+  claim (result is none) == has_only_possible(old in_doubt, evidence)
+  claim if result is none { in_doubt == old in_doubt } else { in_doubt.size < (old in_doubt).size }
+
+  if plain_step(cast, evidence, edit in_doubt) is some(step) { return step }
+  possible = possible_strangers(evidence)
+  cleared = try in_doubt.first_where(snake => not possible.has(snake))
+  in_doubt.retain(snake => snake != cleared)
+  name = cast.name(cleared)
+  "{name} is attached: {medusa_has} tried every way of laying out the ring without {name}, and none fits."
+}
+
+// Takes a step that needs only a sentence or two, if there is one.
+pub fn plain_step(cast: Cast, evidence: Evidence, edit in_doubt: List<Snake>) -> Text? {
   // Whichever ring is the true one, its stranger stays in doubt.
   claim every ring: Ring {
     if is_honest(ring, evidence) and (old in_doubt).has(ring.stranger()) {

@@ -6,7 +6,7 @@ import ./skeptic { Skeptic }
 // In this cast the snakes are Audrey, Beryl, Cynthia, Doris, Ernest, Felix and so on.
 fn step_for(evidence: Evidence, snakes: [Snake]) -> Text? {
   var in_doubt = copy snakes
-  next_step(Cast.new(7, :plain), evidence, edit in_doubt)
+  plain_step(Cast.new(7, :plain), evidence, edit in_doubt)
 }
 
 fn after_olive(objectors: [Snake]) -> Evidence {
@@ -67,6 +67,15 @@ test "a host that tastes one food twice isn't crowded by a guest that it can't b
     == "Audrey is attached, or Doris couldn't be tasting fish. Beryl ate fish too, but tastes only figs, and Doris ate eggs."
 }
 
+test "with no shorter way, Medusa says that she has tried every ring" {
+  // These three taste only each other, so no ring has room for the rest.
+  evidence = breakfast(["fish fish fish", "fish fish fish", "fish fish fish"])
+  var in_doubt: List<Snake> = [3]
+  expect next_step(Cast.new(7, :plain), evidence, edit in_doubt, "I have")
+    == "Doris is attached: I have tried every way of laying out the ring without Doris, and none fits."
+  expect in_doubt == []
+}
+
 // Any breakfast at which the ring tells the truth, whether or not it's a fair one.
 fn honest_breakfast(edit rng: random.Rng, ring: Ring) -> Evidence {
   menu = Food.all[..rng.between(2, 6)]
@@ -95,7 +104,7 @@ test "every step convinces a skeptic, and names just the snakes that it clears" 
   var evidence = honest_breakfast(edit rng, ring)
   for eater in rng.sample(everyone, 4) {
     var in_doubt = copy everyone[..], unnamed = copy everyone[..]
-    while next_step(cast, evidence, edit in_doubt) is some(step) {
+    while plain_step(cast, evidence, edit in_doubt) is some(step) {
       cleared = Skeptic { cast, evidence }.check(step)
       expect cleared.all(snake => unnamed.has(snake))
       unnamed.retain(snake => not cleared.has(snake))

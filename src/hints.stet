@@ -6,8 +6,7 @@ import ./evidence { Evidence, Snake, everyone }
 import ./explanation { method, next_step }
 import ./page { Page }
 import ./plan { best_eater }
-import ./reasoning { keeps_suspects }
-import ./ring { could_be_stranger }
+import ./ring { could_be_stranger, keeps_possible }
 
 pub type Hints { pub readonly in_doubt: List<Snake> }
 
@@ -20,14 +19,14 @@ pub fn Hints.write_next(
   evidence: Evidence,
   olives_left: Size,
 ) {
-  proved require keeps_suspects(@in_doubt, evidence)
+  proved require keeps_possible(@in_doubt, evidence)
   proved require olives_left == olive_count - evidence.olives.size
 
-  claim keeps_suspects(@in_doubt, evidence)
+  claim keeps_possible(@in_doubt, evidence)
 
   preface = if @in_doubt.size == everyone.size { "{method} " } else { "" }
-  thought =
-    next_step(cast, evidence, edit @in_doubt) else advice(cast, evidence, @in_doubt, olives_left)
+  thought = next_step(cast, evidence, edit @in_doubt, "I have")
+    else advice(cast, evidence, @in_doubt, olives_left)
   page.paragraph("Medusa whispers: \"{preface}{thought}\"")
 }
 
@@ -44,7 +43,7 @@ fn advice(cast: Cast, evidence: Evidence, in_doubt: [Snake], olives_left: Size) 
   } else if olives_left > 0 {
     "I can't see a sure way from here. Try an olive on one of them."
   } else {
-    "I can't get any further. Lay the ring out on paper, or guess."
+    "I can't get any further. It could be any of them, so you'll have to guess."
   }
 
   "That leaves {cast.list(in_doubt)}. {suggestion}"

@@ -10,7 +10,7 @@ import ./game { Game }
 import ./hints { Hints }
 import ./page { Page }
 import ./quarrel { write_olive }
-import ./reasoning { keeps_suspects, suspects, suspects_only_shrink }
+import ./ring { Ring, is_honest, keeps_possible }
 import ./scenes
 
 // A seed that's chosen for the player is short enough to tell a friend.
@@ -29,8 +29,8 @@ fn print(page: Page, cast: Cast) {
 }
 
 fn offer_olive(edit page: Page, cast: Cast, edit game: Game, eater: Snake) {
-  claim every snake in suspects(game.evidence) { suspects((old game).evidence).has(snake) } by {
-    suspects_only_shrink((old game).evidence, game.evidence)
+  claim every ring: Ring {
+    if is_honest(ring, game.evidence) { is_honest(ring, (old game).evidence) }
   }
 
   earlier = game.evidence.olives.size
@@ -73,7 +73,7 @@ fn play(take game: Game, cast: Cast, seed: Int) uses Console, Stdin, files.read 
 
   var hints = Hints.new(), input = io.stdin(), page = opening(game, cast, seed)
   loop {
-    invariant keeps_suspects(hints.in_doubt, game.evidence)
+    invariant keeps_possible(hints.in_doubt, game.evidence)
 
     page.gap()
     page.line(scenes.prompt(game.olives_left()))

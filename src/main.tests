@@ -2,6 +2,7 @@
 import random
 import server/scenarios { becomes_true, run_command, start_command }
 import ./evidence { everyone }
+import ./reasoning { suspects }
 
 fn with_tool(scene: fn()) { scenarios.run(main, autostart: false, scene) }
 
