@@ -1,5 +1,5 @@
 // Evidence that's written out by hand, for the tests of several modules.
-import ./evidence { Evidence, Food, Report, Tastes, snake_count }
+import ./evidence { Evidence, Food, Olive, Report, Tastes, snake_count }
 
 fn food(name: Str) -> Food { Food.from_name(name) else panic("no such food") }
 
@@ -36,4 +36,26 @@ pub fn twins() -> Evidence {
     "onions honey figs",
     "onions honey figs",
   ])
+}
+
+// Seed 15, after olives to Daphne (3), Cedric (2) and Irene (8). Fergus (5) is the stranger, and it
+// takes a chain to clear Hubert (7).
+pub fn honey_for_lois() -> Evidence {
+  breakfast([
+    "cheese honey",
+    "cheese fish figs",
+    "onions figs fish",
+    "eggs honey",
+    "honey eggs",
+    "honey cheese figs",
+    "figs onions",
+    "honey eggs cheese",
+    "onions figs",
+    "fish onions",
+    "figs cheese",
+    "eggs honey",
+  ])
+    .with_olive(Olive { eater: 3, objectors: [0, 4] })
+    .with_olive(Olive { eater: 2, objectors: [6, 9] })
+    .with_olive(Olive { eater: 8, objectors: [4, 6] })
 }
