@@ -30,6 +30,10 @@
   accuses.
 - Hints are free, and use only what the player has heard. She may fail to see a sure way to spend the
   olives, but one that she calls sure needs no luck.
+- The plainest steps come first, and then the shortest chain: who has to lie beside whom, who has no
+  side left, or a ring that would close too soon. Each sentence follows from `notes` and the step's
+  earlier sentences. With no chain of at most 16 links, Medusa says that she has tried every ring,
+  which may happen in at most 2 games of 100 with random olives.
 - A step says once what a snake ate and tastes, and names together everyone whom that rules out.
 - The ending follows the player's olives up to the last point from which Medusa could surely have
   finished, and then says what her own would have shown. Its last line says whether a right name was

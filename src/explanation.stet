@@ -1,11 +1,15 @@
 // Puts the steps of reasoning into sentences.
+part chain_wording
+
 import ./cast { Cast }
+import ./chain { Link, clears }
+import ./chain_search { find_chain }
 import ./evidence { Evidence, Food, Olive, Snake, everyone }
 import ./reasoning {
   Reason, dependents, has_only_suspects, keeps_suspects, obstacle, reason_applies, reason_to_clear,
   suspects,
 }
-import ./ring { Ring, has_only_possible, is_honest, keeps_possible }
+import ./ring { Ring, could_be_stranger, has_only_possible, is_honest, keeps_possible }
 import ./search { possible_strangers }
 
 pub const method: Str = "To clear a snake, suppose that it's the stranger. Then the other eleven are all telling the truth, and none of them tastes its dish."
@@ -25,12 +29,41 @@ pub fn next_step(
   claim (result is none) == has_only_possible(old in_doubt, evidence)
   claim if result is none { in_doubt == old in_doubt } else { in_doubt.size < (old in_doubt).size }
 
-  if plain_step(cast, evidence, edit in_doubt) is some(step) { return step }
-  possible = possible_strangers(evidence)
-  cleared = try in_doubt.first_where(snake => not possible.has(snake))
+  if checkable_step(cast, evidence, edit in_doubt) is some(step) { return step }
+  cleared = try impossible_among(in_doubt, evidence).first()
   in_doubt.retain(snake => snake != cleared)
   name = cast.name(cleared)
   "{name} is attached: {medusa_has} tried every way of laying out the ring without {name}, and none fits."
+}
+
+// Takes the plainest step that the player can check, if there is one.
+pub fn checkable_step(cast: Cast, evidence: Evidence, edit in_doubt: List<Snake>) -> Text? {
+  claim if keeps_possible(old in_doubt, evidence) { keeps_possible(in_doubt, evidence) }
+  claim if result is none {
+    in_doubt == old in_doubt and has_only_suspects(in_doubt, evidence)
+  } else {
+    in_doubt.size < (old in_doubt).size
+  }
+
+  if plain_step(cast, evidence, edit in_doubt) is some(step) { return step }
+  impossible = impossible_among(in_doubt, evidence)
+  chain = try impossible.filter_map(snake => find_chain(evidence, snake)).min_by(each => each.size)
+  cleared = impossible.filter(snake => clears(chain, evidence, snake))
+  in_doubt.retain(snake => not cleared.has(snake))
+  "{attached(cast, cleared)}. {chain_argument(cast, evidence, cleared, chain)}"
+}
+
+fn impossible_among(in_doubt: [Snake], evidence: Evidence) -> List<Snake> {
+  claim every snake: Snake {
+    result.has(snake) == (in_doubt.has(snake) and not could_be_stranger(evidence, snake))
+  }
+
+  possible = possible_strangers(evidence)
+  in_doubt.filter(snake => not possible.has(snake))
+}
+
+fn attached(cast: Cast, cleared: [Snake]) -> Text {
+  "{cast.list(cleared)} {if cleared.size == 1 { "is" } else { "are" }} attached"
 }
 
 // Takes a step that needs only a sentence or two, if there is one.
@@ -49,7 +82,7 @@ pub fn plain_step(cast: Cast, evidence: Evidence, edit in_doubt: List<Snake>) ->
 
   Step { cleared, reason } = try easiest_step(evidence, in_doubt)
   in_doubt.retain(snake => not cleared.has(snake))
-  subject = "{cast.list(cleared)} {if cleared.size == 1 { "is" } else { "are" }} attached"
+  subject = attached(cast, cleared)
   match reason {
     :by_olive(olive) => "{subject}: {olive_argument(cast, olive)}"
     :caught_lying(liar, food) => "{subject}: {lie_argument(cast, evidence, liar, food)}"

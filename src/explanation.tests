@@ -1,6 +1,6 @@
 import random
 import ./evidence { Report, Tastes }
-import ./samples { all_figs, breakfast }
+import ./samples { all_figs, breakfast, honey_for_lois }
 import ./skeptic { Skeptic }
 
 // In this cast the snakes are Audrey, Beryl, Cynthia, Doris, Ernest, Felix and so on.
@@ -67,12 +67,20 @@ test "a host that tastes one food twice isn't crowded by a guest that it can't b
     == "Audrey is attached, or Doris couldn't be tasting fish. Beryl ate fish too, but tastes only figs, and Doris ate eggs."
 }
 
-test "with no shorter way, Medusa says that she has tried every ring" {
-  // These three taste only each other, so no ring has room for the rest.
-  evidence = breakfast(["fish fish fish", "fish fish fish", "fish fish fish"])
-  var in_doubt: List<Snake> = [3]
+test "a chain has a sentence for each link" {
+  var in_doubt: List<Snake> = [5, 7]
+  expect checkable_step(Cast.new(15, :plain), honey_for_lois(), edit in_doubt)
+    == "Hubert is attached. Suppose that it's the stranger. Edna tasted Daphne's olive, and so lies beside it. Edna tasted Irene's olive, and so lies beside it. Edna lies between Daphne and Irene, and so has no side left for Lois. Fergus tastes only figs and cheese, and so can't lie beside Lois. Then Lois couldn't be tasting honey."
+  expect in_doubt == [5]
+}
+
+test "with no chain, Medusa says that she has tried every ring" {
+  // These eight can only lie beside each other, but no one pair of them has to.
+  evidence = breakfast(List.filled(4, "eggs fish fish") + List.filled(4, "fish eggs eggs"))
+  var in_doubt: List<Snake> = [11]
+  expect checkable_step(Cast.new(7, :plain), evidence, edit in_doubt) is none
   expect next_step(Cast.new(7, :plain), evidence, edit in_doubt, "I have")
-    == "Doris is attached: I have tried every way of laying out the ring without Doris, and none fits."
+    == "Lois is attached: I have tried every way of laying out the ring without Lois, and none fits."
   expect in_doubt == []
 }
 
@@ -97,6 +105,7 @@ fn honest_breakfast(edit rng: random.Rng, ring: Ring) -> Evidence {
 
 // A hint may be asked for at any time, so this starts again from twelve after each olive.
 test "every step convinces a skeptic, and names just the snakes that it clears" {
+  set_time_limit(120s)
   seed = each(0..400)
   cast = Cast.new(seed, :plain)
   var rng = random.new(seed)
@@ -104,7 +113,7 @@ test "every step convinces a skeptic, and names just the snakes that it clears" 
   var evidence = honest_breakfast(edit rng, ring)
   for eater in rng.sample(everyone, 4) {
     var in_doubt = copy everyone[..], unnamed = copy everyone[..]
-    while plain_step(cast, evidence, edit in_doubt) is some(step) {
+    while checkable_step(cast, evidence, edit in_doubt) is some(step) {
       cleared = Skeptic { cast, evidence }.check(step)
       expect cleared.all(snake => unnamed.has(snake))
       unnamed.retain(snake => not cleared.has(snake))

@@ -179,3 +179,18 @@ test "hints go on until only those who could be the stranger are left" with scen
       .contains("That leaves Daphne, Fergus, Hubert, Irene and Lois.")
   })
 }
+
+test "where short steps run out, the hints go on by chains" with scenarios {
+  set_time_limit(120s)
+  with_tool(() => {
+    (seed, olives, cleared) = each(
+      (15, "o Daphne\no Cedric\no Irene\n", "Hubert is"),
+      (4, "o Ernest\n", "Beryl is"),
+      (4, "o Ernest\n", "Dennis is"),
+      (4, "o Ernest\n", "Lois is"),
+      (104, "o Audrey\no Dennis\no Kitty\n", "Bernard and Ivor are"),
+    )
+    text = hints_after(olives, seed)
+    expect text.contains("{cleared} attached. Suppose that") and not text.contains("every way")
+  })
+}

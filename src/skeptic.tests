@@ -38,6 +38,11 @@ pub fn Skeptic.check(self, step: Str) -> List<Snake> {
   cleared = @snakes_in(subject)
   @check_each_dish_is_told_once(step)
   sentences = rest.trim_suffix(".").split('.').list()
+  if rest.starts_with(". Suppose that") {
+    for suspect in cleared { @check_chain(sentences[2..], suspect) }
+    return cleared
+  }
+
   argument = sentences[0]
   exclusions = sentences[1..].flat_map(sentence => @check_excuse(sentence))
 
@@ -202,4 +207,87 @@ fn Skeptic.check_dishes(self, clause: Str) -> List<Snake> {
 
   expect eaters.is_empty()
   @snakes_in(clause)
+}
+
+// Reads a chain from its first sentence to its last, which has to be a dead end.
+fn Skeptic.check_chain(self, sentences: [Str], suspect: Snake) {
+  var beside = List<(Snake, Snake)>(), apart = List<Exclusion>(), topics = Set<Text>()
+  for sentence in sentences[..sentences.size - 1] {
+    expect not @snakes_in(sentence).has(suspect)
+
+    // The same grounds, such as what a snake tastes, aren't given twice.
+    (grounds, _) = sentence.cut_text(" so ")
+    expect not topics.has(grounds)
+    topics.add(grounds)
+
+    if sentence.contains("can't lie") or sentence.contains("no side left") {
+      (snake, others) = @check_parting(sentence, beside)
+      apart.append(others.flat_map(other => [(snake, other), (other, snake)]))
+    } else {
+      (snake, others) = @check_joining(sentence, suspect, apart)
+      beside.append(others.flat_map(other => [(snake, other), (other, snake)]))
+    }
+  }
+
+  dead_end = sentences[sentences.size - 1]
+  if dead_end.contains("couldn't be tasting") {
+    (taster, food, sides) = @check_taste(dead_end, suspect)
+    expect @sources(taster, food, suspect, apart).size < sides
+  } else {
+    [a, b] = @snakes_in(dead_end) else panic("two snakes clash")
+    expect dead_end.contains("neighbors") and beside.has((a, b)) and apart.has((a, b))
+  }
+}
+
+// Returns a snake, and those whom the sentence puts beside it.
+fn Skeptic.check_joining(
+  self,
+  sentence: Str,
+  suspect: Snake,
+  apart: [Exclusion],
+) -> (Snake, List<Snake>) {
+  var others = @snakes_in(sentence)
+  snake = others.pop() else panic("it's about a snake")
+  if foods_in(sentence) is [food] {
+    expect sentence.contains("left to give") and @sources(snake, food, suspect, apart) == others
+    expect @said(snake).count(each => each == food) == others.size
+  } else {
+    expect sentence.contains(" tasted ") and others.all(other => @objectors(snake).has(other))
+  }
+
+  (snake, others)
+}
+
+// Returns a snake, and those whom the sentence keeps from it.
+fn Skeptic.check_parting(self, sentence: Str, beside: [(Snake, Snake)]) -> (Snake, List<Snake>) {
+  (grounds, some(outcome)) = sentence.cut_text(" so ") else panic("a link has a so")
+  named = @snakes_in(grounds)
+  others = @snakes_in(outcome)
+  if grounds.contains("didn't taste") {
+    eater = named[named.size - 1]
+    expect named.all(snake => not @objectors(eater).has(snake))
+    return (eater, named[..named.size - 1])
+  }
+
+  snake = named[0]
+  if grounds.contains("in a row") {
+    expect 3 <= named.size < 11 and Set.of(named).size == named.size
+    expect others == [snake, named[named.size - 1]]
+    for at in 1..named.size { expect beside.has((named[at - 1], named[at])) }
+    return (snake, others[1..])
+  }
+
+  expect named[1..].all(neighbor => beside.has((snake, neighbor)) and not others.has(neighbor))
+  if grounds.contains("tastes only") {
+    expect @said(snake).size == 2 and Set.of(foods_in(grounds)) == Set.of(@said(snake))
+    expect others.all(other => not @said(snake).has(@ate(other)))
+  } else if grounds.contains("lies between") {
+    expect Set.of(named).size == 3
+  } else {
+    ([_, neighbor], [food]) = (named, foods_in(grounds)) else panic("one neighbor, one food")
+    expect grounds.contains("other side") and @said(snake).has(food) and @ate(neighbor) != food
+    expect others.all(other => @ate(other) != food)
+  }
+
+  (snake, others)
 }
