@@ -84,3 +84,27 @@ test "the ending says so when an olive catches the stranger in a lie" {
     "Cynthia, Enid and Horace are attached: Basil can't be tasting figs, so it's the one making things up. Ingrid ate figs, but had an olive that Basil didn't taste. That leaves only Basil,"
   )
 }
+
+test "the ending shows what my own olives proved, before any that I didn't give" {
+  (_, text) = ending_text(15, [3, 2, 8], 7)
+  expect text.cut_text("Had you given").0.contains("Hubert is attached. Suppose that")
+  expect text.ends_with(
+    "You had heard enough to clear Hubert, who will be bringing this up for years."
+  )
+}
+
+test "an ending that calls me sure needs no olive but mine" {
+  (_, text) = ending_text(4, [4], 8)
+  expect text.contains("You gave Ernest an olive") and not text.contains("Had you given")
+  expect text.ends_with("You found Ingrid, and you had heard enough to be sure.")
+}
+
+test "where my olives left two, the ending clears my snake and then goes on to the stranger" {
+  (_, text) = ending_text(104, [0, 3, 10], 1)
+  (mine, some(route)) = text.cut_text("Had you given") else panic("it needs other olives")
+  expect mine.contains("Bernard and Ivor are attached.") and mine.contains("leaves Edna and Hubert")
+  expect route.contains("That leaves only Edna,") and text.count("Had you given") <= 3
+  expect text.ends_with(
+    "You had heard enough to clear Bernard, who will be bringing this up for years."
+  )
+}
