@@ -1,3 +1,4 @@
+import random
 import ./game { Game }
 
 fn ending_text(seed: Int, eaters: [Snake], named: Snake) -> (Ending, Text) {
@@ -13,6 +14,26 @@ fn ending_text(seed: Int, eaters: [Snake], named: Snake) -> (Ending, Text) {
   (ending, text)
 }
 
+// How many of the steps in this part of an ending say that the snake is attached.
+fn times_cleared(text: Str, name: Str) -> Int {
+  text.split('*').list()[1..].count(step => {
+    (subject, rest) = step.cut_text(" attached")
+    rest is not none and not subject.contains("That clears") and subject.contains(name)
+  })
+}
+
+test "before any olive that I didn't give, the ending has cleared all that I could have" {
+  set_time_limit(120s)
+  seed = each(0..40)
+  var rng = random.new(seed)
+  (ending, text) = ending_text(seed, rng.sample(everyone, seed % 4), 0)
+  mine = text.cut_text("Had you given").0
+  cast = Cast.new(seed, :plain)
+  expect everyone.filter(snake => times_cleared(mine, cast.name(snake)) == 0)
+    == possible_strangers(ending.evidence)
+  for eater in everyone { expect_true_of_olive(text, cast, ending, eater) }
+}
+
 test "however the olives are spent, the ending clears all eleven and names the stranger" (
   seed: Int,
   eaters: List<Snake>,
@@ -22,16 +43,8 @@ test "however the olives are spent, the ending clears all eleven and names the s
   (ending, text) = ending_text(seed, eaters, named)
   cast = Cast.new(seed, :plain)
   stranger = ending.ring.stranger()
-  subjects = text.split('*')
-    .list()[1..]
-    .map(step => step.cut_text(" attached"))
-    .filter_map(((subject, rest)) => {
-      if rest is none or subject.contains("That clears") { none } else { subject }
-    })
-
   for snake in everyone {
-    times_cleared = subjects.count(subject => subject.contains(cast.name(snake)))
-    expect times_cleared == if snake == stranger { 0 } else { 1 }
+    expect times_cleared(text, cast.name(snake)) == if snake == stranger { 0 } else { 1 }
   }
 
   expect text.contains("That leaves only {cast.name(stranger)},")
