@@ -1,10 +1,7 @@
 # Notes
 
 ## Open questions about the spec
-- **Must the ending explain what your own olives proved?** It's taken that any route to the stranger
-  will do. Medusa takes only short steps, so she may say "or guess" where every ring but the
-  stranger's is ruled out. The last line then says "You had heard enough", without showing how.
-  The alternatives are longer steps, or a last line that judges only by the short ones.
+None.
 
 ## Rules that must always hold
 1. A real snake never lies about a taste, and both neighbors of a real snake object to its olive.
@@ -16,6 +13,7 @@
 7. The same seed and the same commands give the same morning.
 8. When Medusa has no step left, she has cleared every snake that can't be the stranger on what I've
    heard, and no other.
+9. Whenever the game says that I had heard enough, it has shown me how, from what I really heard.
 
 ## Other rules that a player would notice
 - The answer is the stranger. Reasoning may leave some of the ring's order open, and the ending shows it.
@@ -35,8 +33,11 @@
   earlier sentences. With no chain of at most 16 links, Medusa says that she has tried every ring,
   which may happen in at most 2 games of 100 with random olives.
 - A step says once what a snake ate and tastes, and names together everyone whom that rules out.
-- The ending follows the player's olives up to the last point from which Medusa could surely have
-  finished, and then says what her own would have shown. Its last line says whether a right name was
-  certain or lucky.
+- The ending first tells all that the player's own olives proved. If they left several suspects, it goes
+  back to the last point from which Medusa could surely have finished, and says what her olives would
+  have shown. That route has at most three olives, counting the player's that it keeps.
+- The ending only says that Medusa has tried every ring after the player's last olive. After any other
+  olive, it leaves in doubt a snake that has no step which can be checked.
+- The ending's last line says whether a right name was certain or lucky.
 - Quitting, or the end of input, doesn't give the answer away.
 - The exit code is 0 however the game ends, and 2 for a wrong option or input that can't be read.

@@ -1,12 +1,12 @@
 // What happens once a snake has been named.
 import ./cast { Cast, pick }
-import ./evidence { Evidence, Snake, everyone }
-import ./explanation { method, plain_step }
+import ./evidence { Evidence, Olive, Snake, everyone }
+import ./explanation { checkable_step, method, next_step }
 import ./game { Ending }
 import ./page { Page }
-import ./reasoning { has_only_suspects, keeps_suspects, suspects, suspects_only_shrink }
-import ./ring { could_be_stranger }
-import ./search { possible_strangers }
+import ./reasoning { has_only_suspects }
+import ./ring { could_be_stranger, keeps_possible }
+import ./search { impossible_among, possible_strangers }
 
 const parting_words: [Str; 8] = [
   "YEARS years, come the spring. I only came in out of the rain, and then it seemed rude to mention it. Thank you for having me.",
@@ -103,40 +103,126 @@ fn write_reasoning(edit page: Page, cast: Cast, ending: Ending) -> List<Snake> {
   claim every snake: Snake { result.has(snake) == (snake == ending.ring.stranger()) }
 
   page.paragraph("{method} From breakfast alone:")
-  var known = ending.solution.at_breakfast(), in_doubt = copy everyone[..]
+  var known = ending.evidence.at_breakfast(), in_doubt = copy everyone[..]
   write_steps(edit page, cast, known, edit in_doubt)
+  kept = olives_in_common(ending.evidence.olives, ending.solution.olives)
+  write_olives(edit page, cast, ending, ending.evidence.olives[..kept], edit known, edit in_doubt)
+  possible = write_rest_of_heard(edit page, cast, ending, known, in_doubt)
+  if possible.size == 1 { return possible }
 
-  for olive in ending.solution.olives {
-    invariant keeps_suspects(in_doubt, known) and has_only_suspects(in_doubt, known)
-
-    prove in_doubt.has(ending.ring.stranger())
-    if in_doubt.size == 1 { return in_doubt }
-    eater = cast.name(olive.eater)
-    objectors = cast.list(olive.objectors)
-    event = if ending.evidence.olives.has(olive) {
-      "You gave {eater} an olive, and {objectors} objected."
+  if kept == ending.evidence.olives.size {
+    in_doubt = possible
+  } else {
+    // The solution has to stand without the olives that it drops, or it could need more than three.
+    start = if kept == 0 {
+      "breakfast"
     } else {
-      "Had you given {eater} an olive, {objectors} would have objected."
+      "just after {cast.name(known.olives[kept - 1].eater)}'s olive"
     }
 
     page.gap()
-    page.paragraph("That leaves {cast.list(in_doubt)}. {event}")
-    spec before = known
-    known.olives.push(olive)
-    proof suspects_only_shrink(before, known)
-    if suspects(known).size == in_doubt.size { page.item("* That clears nobody new.") }
-    write_steps(edit page, cast, known, edit in_doubt)
+    page.paragraph(
+      "That leaves {cast.list(possible)}, and nothing that you heard can tell them apart. For a sure way to the stranger, go back to {start}."
+    )
+  }
+
+  write_olives(edit page, cast, ending, ending.solution.olives[kept..], edit known, edit in_doubt)
+  in_doubt
+}
+
+// How many olives these two begin with alike.
+fn olives_in_common(one: [Olive], other: [Olive]) -> Size {
+  claim result <= min(one.size, other.size) and one[..result] == other[..result]
+
+  for at, olive in one {
+    invariant at <= other.size and one[..at] == other[..at]
+
+    if other.get(at) != olive { return at }
+  }
+
+  one.size
+}
+
+// Tells the player's remaining olives, and all that follows from them. Returns those who are left.
+fn write_rest_of_heard(
+  edit page: Page,
+  cast: Cast,
+  ending: Ending,
+  take known: Evidence,
+  take in_doubt: List<Snake>,
+) -> List<Snake> {
+  proved require ending.evidence.adds_to(known) and is_up_to_date(in_doubt, known)
+
+  // So there's a step for every snake that the last line says the player could have cleared.
+  claim every snake: Snake {
+    result.has(snake) == could_be_stranger(ending.evidence, snake)
+  }
+
+  rest = ending.evidence.olives[known.olives.size..]
+  write_olives(edit page, cast, ending, rest, edit known, edit in_doubt)
+
+  // Trying every ring waits until now, since a later olive may give a step that can be checked.
+  while next_step(cast, ending.evidence, edit in_doubt, "Medusa has") is some(step) {
+    invariant keeps_possible(in_doubt, ending.evidence)
+    decreases in_doubt.size
+
+    page.item("* {step}")
   }
 
   in_doubt
 }
 
+// The stranger is still on the list, and no short step would clear anyone who is.
+spec fn is_up_to_date(in_doubt: [Snake], known: Evidence) -> Bool {
+  keeps_possible(in_doubt, known) and has_only_suspects(in_doubt, known)
+}
+
+fn write_olives(
+  edit page: Page,
+  cast: Cast,
+  ending: Ending,
+  olives: [Olive],
+  edit known: Evidence,
+  edit in_doubt: List<Snake>,
+) {
+  proved require is_up_to_date(in_doubt, known)
+
+  claim known.reports == (old known).reports and known.olives == (old known).olives + olives
+  claim is_up_to_date(in_doubt, known)
+
+  for at, olive in olives {
+    invariant known.reports == (old known).reports
+      and known.olives == (old known).olives + olives[..at]
+    invariant is_up_to_date(in_doubt, known)
+
+    known.olives.push(olive)
+    if in_doubt.size > 1 {
+      page.gap()
+      page.paragraph("That leaves {cast.list(in_doubt)}. {olive_text(cast, ending, olive)}")
+      if impossible_among(in_doubt, known).is_empty() { page.item("* That clears nobody new.") }
+    }
+
+    write_steps(edit page, cast, known, edit in_doubt)
+  }
+}
+
+fn olive_text(cast: Cast, ending: Ending, olive: Olive) -> Text {
+  eater = cast.name(olive.eater)
+  objectors = cast.list(olive.objectors)
+  if ending.evidence.olives.has(olive) {
+    "You gave {eater} an olive, and {objectors} objected."
+  } else {
+    "Had you given {eater} an olive, {objectors} would have objected."
+  }
+}
+
 fn write_steps(edit page: Page, cast: Cast, known: Evidence, edit in_doubt: List<Snake>) {
-  proved require keeps_suspects(in_doubt, known)
+  proved require keeps_possible(in_doubt, known)
 
-  claim keeps_suspects(in_doubt, known) and has_only_suspects(in_doubt, known)
+  claim is_up_to_date(in_doubt, known)
 
-  while plain_step(cast, known, edit in_doubt) is some(step) {
+  while checkable_step(cast, known, edit in_doubt) is some(step) {
+    invariant keeps_possible(in_doubt, known)
     decreases in_doubt.size
 
     page.item("* {step}")

@@ -22,6 +22,21 @@ fn times_cleared(text: Str, name: Str) -> Int {
   })
 }
 
+// The ending without those of the player's olives that it goes back on.
+fn route_in(text: Str) -> Text {
+  (mine, some(rest)) = text.cut_text("go back to ") else return text
+  (start, some(route)) = rest.cut('.') else panic("the sentence ends")
+  sections = mine.split_text("That leaves ").list()
+  kept = if start == "breakfast" {
+    0
+  } else {
+    olive = "You gave {start.trim_prefix("just after ").trim_suffix("'s olive")} an olive"
+    sections.find_where(section => section.contains(olive)) else panic("it was given")
+  }
+
+  sections[..kept + 1].join("That leaves ") + route
+}
+
 test "before any olive that I didn't give, the ending has cleared all that I could have" {
   set_time_limit(120s)
   seed = each(0..40)
@@ -43,13 +58,14 @@ test "however the olives are spent, the ending clears all eleven and names the s
   (ending, text) = ending_text(seed, eaters, named)
   cast = Cast.new(seed, :plain)
   stranger = ending.ring.stranger()
+  route = route_in(text)
   for snake in everyone {
-    expect times_cleared(text, cast.name(snake)) == if snake == stranger { 0 } else { 1 }
+    expect times_cleared(route, cast.name(snake)) == if snake == stranger { 0 } else { 1 }
   }
 
   expect text.contains("That leaves only {cast.name(stranger)},")
   expect text.contains("you are right") == (named == stranger)
-  expect text.count("You gave") + text.count("Had you given") <= 3
+  expect route.count("You gave") + route.count("Had you given") <= 3
   for eater in everyone { expect_true_of_olive(text, cast, ending, eater) }
 }
 
@@ -120,4 +136,9 @@ test "where my olives left two, the ending clears my snake and then goes on to t
   expect text.ends_with(
     "You had heard enough to clear Bernard, who will be bringing this up for years."
   )
+}
+
+test "with no chain, the ending says that Medusa has tried every ring" {
+  expect ending_text(28, [5], 0).1
+    .contains("Medusa has tried every way of laying out the ring without")
 }

@@ -9,8 +9,8 @@ import ./reasoning {
   Reason, dependents, has_only_suspects, keeps_suspects, obstacle, reason_applies, reason_to_clear,
   suspects,
 }
-import ./ring { Ring, could_be_stranger, has_only_possible, is_honest, keeps_possible }
-import ./search { possible_strangers }
+import ./ring { Ring, has_only_possible, is_honest, keeps_possible }
+import ./search { impossible_among }
 
 pub const method: Str = "To clear a snake, suppose that it's the stranger. Then the other eleven are all telling the truth, and none of them tastes its dish."
 
@@ -53,21 +53,12 @@ pub fn checkable_step(cast: Cast, evidence: Evidence, edit in_doubt: List<Snake>
   "{attached(cast, cleared)}. {chain_argument(cast, evidence, cleared, chain)}"
 }
 
-fn impossible_among(in_doubt: [Snake], evidence: Evidence) -> List<Snake> {
-  claim every snake: Snake {
-    result.has(snake) == (in_doubt.has(snake) and not could_be_stranger(evidence, snake))
-  }
-
-  possible = possible_strangers(evidence)
-  in_doubt.filter(snake => not possible.has(snake))
-}
-
 fn attached(cast: Cast, cleared: [Snake]) -> Text {
   "{cast.list(cleared)} {if cleared.size == 1 { "is" } else { "are" }} attached"
 }
 
 // Takes a step that needs only a sentence or two, if there is one.
-pub fn plain_step(cast: Cast, evidence: Evidence, edit in_doubt: List<Snake>) -> Text? {
+fn plain_step(cast: Cast, evidence: Evidence, edit in_doubt: List<Snake>) -> Text? {
   // Whichever ring is the true one, its stranger stays in doubt.
   claim every ring: Ring {
     if is_honest(ring, evidence) and (old in_doubt).has(ring.stranger()) {

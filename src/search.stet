@@ -1,5 +1,5 @@
 // Tries every way to lay the snakes in a ring. This finds all that follows from the evidence, where
-// the reasoning module finds only what can be put in a sentence or two.
+// reasoning and chain_search find only what can be put in a few sentences.
 part search_proof
 
 import ./evidence { Evidence, Olive, Snake, everyone }
@@ -26,6 +26,15 @@ pub fn possible_strangers(evidence: Evidence) -> List<Snake> {
   claim every snake: Snake { result.has(snake) == could_be_stranger(evidence, snake) }
 
   suspects(evidence).filter(snake => ring_without(evidence, snake, everyone) is not none)
+}
+
+pub fn impossible_among(in_doubt: [Snake], evidence: Evidence) -> List<Snake> {
+  claim every snake: Snake {
+    result.has(snake) == (in_doubt.has(snake) and not could_be_stranger(evidence, snake))
+  }
+
+  possible = possible_strangers(evidence)
+  in_doubt.filter(snake => not possible.has(snake))
 }
 
 fn close_chain(
