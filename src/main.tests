@@ -194,3 +194,10 @@ test "where short steps run out, the hints go on by chains" with scenarios {
     expect text.contains("{cleared} attached. Suppose that") and not text.contains("every way")
   })
 }
+
+test "Medusa suggests an olive for a snake that's left, ahead of one that a chain has cleared"
+    with scenarios {
+  with_tool(() => {
+    expect hints_after("o a\n", 203).contains("That leaves Gladys and Ivor. Give Gladys an olive.")
+  })
+}

@@ -1,4 +1,6 @@
-// Chooses who should get an olive. It sees only the evidence, so a player could choose as well.
+// Chooses who should get an olive. It sees only the evidence, so a player could choose as well. It
+// counts on short steps alone, and dealing asks it, so a cleverer plan would change the seeds'
+// games.
 part plan_proof
 
 import ./evidence { Evidence, Olive, Snake, everyone }
@@ -7,6 +9,7 @@ import ./reasoning {
   suspects_only_shrink,
 }
 import ./ring { Ring, could_answer, is_honest }
+import ./search { possible_strangers }
 
 // The promise to the player. Reasoning leaves one suspect, or will once these olives are well
 // spent.
@@ -45,13 +48,12 @@ pub fn can_settle(evidence: Evidence, olives: Size) -> Bool {
   claim if result { is_solvable(evidence, olives) } by { plan_is_solution(evidence, olives) }
 
   // An olive given to a suspect either exposes it or clears it, and the last suspect needs none.
-  suspects(evidence).size <= olives + 1 or best_eater(evidence, olives) is not none
+  suspects(evidence).size <= olives + 1
+    or first_sure_eater(evidence, olives, suspects(evidence)) is not none
 }
 
 // Returns who should get the next of these olives, or none if every choice would need luck.
 pub fn best_eater(evidence: Evidence, olives: Size) -> Snake? {
-  decreases (olives, 1)
-
   claim every eater: Snake {
     if result == eater { needs_no_luck(evidence, eater, olives) }
   } by {
@@ -64,11 +66,22 @@ pub fn best_eater(evidence: Evidence, olives: Size) -> Snake? {
     every eater: Snake { not is_planned(evidence, eater, olives) }
   }
 
-  if olives == 0 { return none }
+  // Those who could be the stranger come first, since an olive that's given to one is never wasted.
+  first_sure_eater(evidence, olives, possible_strangers(evidence))
+}
 
-  // Suspects come first, since an olive that's given to one is never wasted.
+fn first_sure_eater(evidence: Evidence, olives: Size, favorites: [Snake]) -> Snake? {
+  decreases (olives, 1)
+
+  claim if result is some(eater) {
+    is_planned(evidence, eater, olives)
+  } else {
+    every eater: Snake { not is_planned(evidence, eater, olives) }
+  }
+
+  if olives == 0 { return none }
   in_doubt = suspects(evidence)
-  eaters = in_doubt + everyone.filter(snake => not in_doubt.has(snake))
+  eaters = favorites + everyone.filter(snake => not favorites.has(snake))
   prove every snake: Snake { eaters.has(snake) }
   for eater in eaters {
     if is_sure(evidence, eater, in_doubt, olives) { return eater }
