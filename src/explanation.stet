@@ -220,10 +220,11 @@ fn excuses(cast: Cast, evidence: Evidence, tasters: [Snake], eater: Snake) -> Li
 
 // As in "Ivor ate fish and Lois ate eggs".
 fn dishes_eaten(cast: Cast, evidence: Evidence, snakes: [Snake]) -> Text {
-  snakes
+  var dishes = snakes
     .group_by(snake => evidence.dish(snake))
     .map((food, eaters) => "{cast.list(eaters)} ate {food}")
-    .join(" and ")
+  last = dishes.pop() else return ""
+  if dishes.is_empty() { last } else { "{dishes.join(", ")} and {last}" }
 }
 
 fn foods_tasted(evidence: Evidence, snake: Snake) -> Text {

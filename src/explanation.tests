@@ -59,6 +59,8 @@ test "a step tells each dish once, and names together those whom it rules out" {
   evidence = breakfast(["fish figs", "fish figs", "eggs fish", "eggs fish", "fish figs figs"])
   expect step_for(evidence, [0])
     == "Audrey is attached, or Cynthia and Doris would both be tasting fish from Beryl, who'd have no side left for its own taste of figs. Ernest ate fish too, but tastes only figs, while Cynthia and Doris ate eggs."
+  expect dishes_eaten(Cast.new(15, :plain), honey_for_lois(), [0, 3, 4])
+    == "Audrey ate cheese, Daphne ate eggs and Edna ate honey"
 }
 
 test "a host that tastes one food twice isn't crowded by a guest that it can't be tasting" {
