@@ -1,7 +1,11 @@
 // A chain supposes that one snake is the stranger, and pieces the ring together until it won't fit.
 // This module says what a chain may argue. Finding one is left to chain_search.
+part chain_proof
+
 import ./evidence { Evidence, Food, Snake, everyone }
-import ./ring { ring_size }
+import ./ring {
+  Ring, could_be_stranger, has_two_neighbors, is_honest, ring_size, tasting_goes_both_ways,
+}
 
 // One sentence of a chain. It says that `snake` lies beside each of `others`, or can't.
 pub data Link { snake: Snake, cause: Cause, others: List<Snake> }
@@ -30,10 +34,22 @@ pub fn apart(a: Snake, b: Snake) -> Fact { :apart(min(a, b), max(a, b)) }
 // Whether the chain shows that `suspect` can't be the stranger. Each link has to follow from the
 // notes and the links before it.
 pub fn clears(chain: [Link], evidence: Evidence, suspect: Snake) -> Bool {
+  claim if result { not could_be_stranger(evidence, suspect) }
+
   var known = List<Fact>()
   for link in chain {
+    invariant hold_without(known, evidence, suspect)
+
     if not link.fits_notes(evidence, suspect) { return false }
     if not link.premises(evidence, suspect).all(fact => known.has(fact)) { return false }
+    prove every ring: Ring {
+      if is_honest(ring, evidence) and ring.stranger() == suspect {
+        every fact in link.conclusions() { holds_in(ring, fact) }
+      }
+    } by {
+      link_is_sound(ring, evidence, link)
+    }
+
     known.append(link.conclusions())
   }
 
