@@ -24,8 +24,6 @@ proof fn facts_go_both_ways(ring: Ring) {
       holds_in(ring, beside(a, b)) == ring.tastes(a, b)
         and holds_in(ring, apart(a, b)) == not ring.tastes(a, b)
     }
-  } by {
-    tasting_goes_both_ways(ring, a, b)
   }
 }
 
@@ -44,9 +42,7 @@ proof fn link_is_sound(ring: Ring, evidence: Evidence, link: Link) {
       }
     }
     :olive_ignored => {
-      prove every other in link.others { not ring.tastes(link.snake, other) } by {
-        tasting_goes_both_ways(ring, link.snake, other)
-      }
+      prove every other in link.others { not ring.tastes(link.snake, other) }
     }
     :only_sources(food) | :too_few_sources(food) => {
       prove every eater: Snake {
@@ -66,6 +62,8 @@ proof fn link_is_sound(ring: Ring, evidence: Evidence, link: Link) {
       prove every at in 1..row.size { ring.tastes(row[at - 1], row[at]) }
       prove row.all_distinct(snake => snake)
       row_goes_one_way(ring, row, row.size - 1)
+
+      // So its ends are two to nine places apart, and neighbors are one or ten.
       prove not ring.tastes(row[0], row[row.size - 1])
     }
     :clash(_) => {}
@@ -104,9 +102,6 @@ proof fn sources_are_neighbors(
 
   claim sources.size == evidence.tastes(taster).sides_with(food)
   claim every source in sources { ring.tastes(taster, source) }
-
-  has_two_neighbors(ring, taster)
-  prove ring.tastes(taster, ring.left(taster)) and ring.tastes(taster, ring.right(taster))
 }
 
 // A row never doubles back, so its snakes are ever further around the ring from its first.

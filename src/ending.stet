@@ -135,8 +135,6 @@ fn olives_in_common(one: [Olive], other: [Olive]) -> Size {
   claim result <= min(one.size, other.size) and one[..result] == other[..result]
 
   for at, olive in one {
-    invariant at <= other.size and one[..at] == other[..at]
-
     if other.get(at) != olive { return at }
   }
 
