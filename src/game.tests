@@ -1,6 +1,7 @@
 import ./breakfast { full_report_count, suspect_count }
 import ./evidence { Food, Tastes }
 import ./plan { best_eater }
+import ./search { rings_that_fit }
 
 // A model, written from the spec's words: a ring is a list of eleven, and the twelfth is the
 // stranger.
@@ -73,6 +74,12 @@ fn always_finds_stranger(evidence: Evidence, rings: [List<Snake>], olives: Size)
   rings_by_objectors.all((objectors, remaining) => {
     always_finds_stranger(evidence.with_olive(Olive { eater, objectors }), remaining, olives - 1)
   })
+}
+
+test "the search lists the same rings as the model" {
+  breakfast = Game.deal(each(0..4)).evidence
+  expect rings_that_fit(breakfast).map(ring => copy ring.members()).sorted()
+    == every_ring(breakfast)
 }
 
 test "the olives find the stranger in every ring that breakfast allows" {

@@ -37,6 +37,60 @@ pub fn impossible_among(in_doubt: [Snake], evidence: Evidence) -> List<Snake> {
   in_doubt.filter(snake => not possible.has(snake))
 }
 
+// Every ring that fits the evidence, once in each direction. A breakfast that's served leaves a few
+// hundred, but one that tells nothing would leave millions.
+pub fn rings_that_fit(evidence: Evidence) -> List<Ring> {
+  claim never panics except ["deep recursion"]
+  claim terminates
+  claim are_all_that_fit(result, evidence)
+
+  var rings = List<Ring>()
+  in_doubt = suspects(evidence)
+  for at, stranger in in_doubt {
+    invariant every ring in rings { is_honest(ring, evidence) }
+    invariant every ring: Ring {
+      if is_honest(ring, evidence) and in_doubt[..at].has(ring.stranger()) {
+        has_alike(rings, ring)
+      }
+    }
+
+    add_rings(edit rings, evidence, stranger, [if stranger == 0 { 1 } else { 0 }])
+  }
+
+  rings
+}
+
+// Adds the rings that begin with this chain.
+fn add_rings(edit rings: List<Ring>, evidence: Evidence, stranger: Snake, chain: [Snake]) {
+  proved require 1 <= chain.size <= ring_size
+  proved require chain.all_distinct(snake => snake) and not chain.has(stranger)
+  proved require every ring in rings { is_honest(ring, evidence) }
+  decreases ring_size - chain.size
+
+  claim every ring in rings { is_honest(ring, evidence) }
+  claim every ring: Ring {
+    if has_alike(old rings, ring) { has_alike(rings, ring) }
+  }
+
+  claim every ring: Ring {
+    if ring.stranger() == stranger and is_honest(ring, evidence) and runs_along(ring, chain) {
+      has_alike(rings, ring)
+    }
+  }
+
+  if chain.size == ring_size {
+    ring = Ring.of(chain + [stranger]) else panic("the chain has each member once")
+    if explains(ring, evidence) { rings.push(ring) }
+    return
+  }
+
+  for next in everyone {
+    if next != stranger and can_extend(evidence, chain, next) {
+      add_rings(edit rings, evidence, stranger, chain + [next])
+    }
+  }
+}
+
 fn close_chain(
   evidence: Evidence,
   members: [Snake],

@@ -1,6 +1,24 @@
 // The proof that the search misses no ring.
 part of search
 
+// These rings fit the evidence, and any other that does is one of them, turned.
+pub spec fn are_all_that_fit(rings: [Ring], evidence: Evidence) -> Bool {
+  every ring in rings { is_honest(ring, evidence) } and every ring: Ring {
+    if is_honest(ring, evidence) { has_alike(rings, ring) }
+  }
+}
+
+pub spec fn has_alike(rings: [Ring], ring: Ring) -> Bool {
+  any other in rings { are_alike(ring, other) }
+}
+
+// No olive could tell these two apart.
+pub spec fn are_alike(one: Ring, other: Ring) -> Bool {
+  one.stranger() == other.stranger() and every taster: Snake {
+    every eater: Snake { one.tastes(taster, eater) == other.tastes(taster, eater) }
+  }
+}
+
 // The chain goes rightward around this ring, from any of its members.
 spec fn runs_along(ring: Ring, chain: [Snake]) -> Bool {
   chain.size > 0
