@@ -1,9 +1,10 @@
 // Makes up a breakfast that's worth solving. It doesn't say who the stranger is.
 import random { Rng }
 import ./evidence { Evidence, Food, Report, Tastes, everyone, snake_count }
-import ./plan { can_settle, has_plan, is_solvable }
+import ./plan { can_settle, has_plan }
 import ./reasoning { suspects }
 import ./ring { could_be_stranger, ring_size }
+import ./safety { is_solvable }
 import ./search { possible_strangers }
 
 pub const olive_count = 3

@@ -3,11 +3,10 @@
 import random { Rng }
 import ./breakfast { is_fair, olive_count, serve }
 import ./evidence { Evidence, Olive, Snake, everyone }
-import ./plan {
-  best_eater, can_settle, has_plan, needs_no_luck, plan_has_next_olive, plan_survives_olive,
-}
+import ./plan { best_eater, can_settle, has_plan, plan_has_next_olive, plan_survives_olive }
 import ./reasoning { suspects }
 import ./ring { Ring, could_answer, is_honest }
+import ./safety { is_safe }
 import ./search { ring_without }
 
 // The stranger objects to about one olive in three.
@@ -47,7 +46,7 @@ spec fn adds_no_luck(solution: Evidence, heard: Evidence) -> Bool {
     heard.olives.has(solution.olives[at]) or any earlier: Evidence {
       earlier.reports == solution.reports
         and earlier.olives == solution.olives[..at]
-        and needs_no_luck(earlier, solution.olives[at].eater, olive_count - at)
+        and is_safe(earlier, solution.olives[at].eater, olive_count - at)
     }
   }
 }

@@ -1,6 +1,7 @@
 import ./breakfast { full_report_count, suspect_count }
 import ./evidence { Food, Tastes }
 import ./plan { best_eater }
+import ./safety { safe_eaters }
 import ./search { rings_that_fit }
 
 // A model, written from the spec's words: a ring is a list of eleven, and the twelfth is the
@@ -57,11 +58,7 @@ fn neighbors_in(ring: [Snake], snake: Snake) -> List<Snake> {
   [ring[(at + 10) % 11], ring[(at + 1) % 11]].sorted()
 }
 
-// Follows the plan in all these rings, with the stranger both bluffing and keeping quiet at each
-// olive.
-fn always_finds_stranger(evidence: Evidence, rings: [List<Snake>], olives: Size) -> Bool {
-  if suspects(evidence) is [last] { return rings.all(ring => left_out_of(ring) == last) }
-  eater = best_eater(evidence, olives) else return false
+fn rings_by_answer(rings: [List<Snake>], eater: Snake) -> Map<List<Snake>, List<List<Snake>>> {
   var rings_by_objectors = Map<List<Snake>, List<List<Snake>>>()
   for ring in rings {
     honest = neighbors_in(ring, eater)
@@ -71,7 +68,25 @@ fn always_finds_stranger(evidence: Evidence, rings: [List<Snake>], olives: Size)
     }
   }
 
-  rings_by_objectors.all((objectors, remaining) => {
+  rings_by_objectors
+}
+
+// Whichever ring it is and whenever the stranger bluffs, the olives left after this one can be
+// spent so that only one snake could be the stranger.
+fn is_safe_in_model(rings: [List<Snake>], eater: Snake, olives_after: Int) -> Bool {
+  rings_by_answer(rings, eater).all((_, remaining) => {
+    remaining.all(ring => not ring.has(left_out_of(remaining[0])))
+      or (olives_after > 0
+        and everyone.any(next => is_safe_in_model(remaining, next, olives_after - 1)))
+  })
+}
+
+// Follows the plan in all these rings, with the stranger both bluffing and keeping quiet at each
+// olive.
+fn always_finds_stranger(evidence: Evidence, rings: [List<Snake>], olives: Size) -> Bool {
+  if suspects(evidence) is [last] { return rings.all(ring => left_out_of(ring) == last) }
+  eater = best_eater(evidence, olives) else return false
+  rings_by_answer(rings, eater).all((objectors, remaining) => {
     always_finds_stranger(evidence.with_olive(Olive { eater, objectors }), remaining, olives - 1)
   })
 }
@@ -89,6 +104,19 @@ test "the olives find the stranger in every ring that breakfast allows" {
   expect everyone.filter(snake => rings.any(ring => left_out_of(ring) == snake))
     == suspects(breakfast)
   expect always_finds_stranger(breakfast, rings, 3)
+}
+
+test "before each olive, the safe ones are those that the model finds" {
+  set_time_limit(120s)
+  seed = each(0..12)
+  var game = Game.deal(seed), rng = random.new(seed), rings = every_ring(game.evidence)
+  for eater in rng.sample(everyone, game.olives_left()) {
+    unfed = everyone.filter(snake => not game.evidence.has_had_olive(snake))
+    expect safe_eaters(game.evidence, game.olives_left())
+      == unfed.filter(snake => is_safe_in_model(rings, snake, game.olives_left() - 1))
+    objectors = game.give_olive(eater).objectors
+    rings.retain(ring => neighbors_in(ring, eater) == objectors.filter(snake => ring.has(snake)))
+  }
 }
 
 test "real snakes tell the truth, and nobody tastes the stranger" (seed: Int, eater: Snake) {

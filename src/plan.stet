@@ -9,34 +9,8 @@ import ./reasoning {
   suspects_only_shrink,
 }
 import ./ring { Ring, could_answer, is_honest }
+import ./safety { is_safe, is_solvable }
 import ./search { possible_strangers }
-
-// The promise to the player. Reasoning leaves one suspect, or will once these olives are well
-// spent.
-pub spec fn is_solvable(evidence: Evidence, olives: Int) -> Bool {
-  decreases (max(olives, 0), 1)
-
-  suspects(evidence).size <= 1 or any eater: Snake { needs_no_luck(evidence, eater, olives) }
-}
-
-// The first olive can go to `eater`, whichever ring is the true one and whether or not the stranger
-// bluffs. The eater is chosen before the ring is, so the choice can't depend on the secret.
-pub spec fn needs_no_luck(evidence: Evidence, eater: Snake, olives: Int) -> Bool {
-  decreases (max(olives, 0), 0)
-
-  olives > 0 and not evidence.has_had_olive(eater) and every ring: Ring {
-    every olive: Olive {
-      every later: Evidence {
-        if is_honest(ring, evidence)
-            and olive.eater == eater
-            and could_answer(ring, olive)
-            and later.is_after(evidence, olive) {
-          is_solvable(later, olives - 1)
-        }
-      }
-    }
-  }
-}
 
 // Whether this many olives are sure to leave one suspect, whoever objects to them.
 pub fn can_settle(evidence: Evidence, olives: Size) -> Bool {
@@ -55,9 +29,9 @@ pub fn can_settle(evidence: Evidence, olives: Size) -> Bool {
 // Returns who should get the next of these olives, or none if every choice would need luck.
 pub fn best_eater(evidence: Evidence, olives: Size) -> Snake? {
   claim every eater: Snake {
-    if result == eater { needs_no_luck(evidence, eater, olives) }
+    if result == eater { is_safe(evidence, eater, olives) }
   } by {
-    planned_needs_no_luck(evidence, eater, olives)
+    planned_is_safe(evidence, eater, olives)
   }
 
   claim if result is some(eater) {

@@ -65,18 +65,18 @@ proof fn plan_is_solution(evidence: Evidence, olives: Int) {
   if suspects(evidence).size > 1 {
     plan_has_next_olive(evidence, olives)
     prove every eater: Snake {
-      if is_planned(evidence, eater, olives) { needs_no_luck(evidence, eater, olives) }
+      if is_planned(evidence, eater, olives) { is_safe(evidence, eater, olives) }
     } by {
-      planned_needs_no_luck(evidence, eater, olives)
+      planned_is_safe(evidence, eater, olives)
     }
   }
 }
 
-proof fn planned_needs_no_luck(evidence: Evidence, eater: Snake, olives: Int) {
+proof fn planned_is_safe(evidence: Evidence, eater: Snake, olives: Int) {
   require olives >= 0, is_planned(evidence, eater, olives)
   decreases (olives, 0)
 
-  claim needs_no_luck(evidence, eater, olives)
+  claim is_safe(evidence, eater, olives)
 
   prove every ring: Ring {
     every olive: Olive {

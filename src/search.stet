@@ -168,7 +168,7 @@ fn explains(ring: Ring, evidence: Evidence) -> Bool {
   ) and evidence.olives.all(olive => explains_olive(ring, olive))
 }
 
-fn explains_olive(ring: Ring, olive: Olive) -> Bool {
+pub fn explains_olive(ring: Ring, olive: Olive) -> Bool {
   claim result == is_honest_about(ring, olive)
 
   everyone.all(

@@ -1,0 +1,93 @@
+// Tells a safe olive from a gamble, by trying it in every ring that fits. It sees only the
+// evidence, so a player could tell as well.
+import ./evidence { Evidence, Olive, Snake, everyone }
+import ./ring { Ring, could_answer, is_honest }
+import ./search { are_all_that_fit, explains_olive, rings_that_fit }
+
+// Only one snake could be the stranger.
+pub spec fn is_settled(evidence: Evidence) -> Bool {
+  every one: Ring {
+    every other: Ring {
+      if is_honest(one, evidence) and is_honest(other, evidence) {
+        one.stranger() == other.stranger()
+      }
+    }
+  }
+}
+
+// The promise to the player. The matter is settled, or will be once these olives are well spent.
+pub spec fn is_solvable(evidence: Evidence, olives: Int) -> Bool {
+  decreases (max(olives, 0), 1)
+
+  is_settled(evidence) or any eater: Snake { is_safe(evidence, eater, olives) }
+}
+
+// The first olive can go to `eater`, whichever ring is the true one and whether or not the stranger
+// bluffs. The eater is chosen before the ring is, so the choice can't depend on the secret.
+pub spec fn is_safe(evidence: Evidence, eater: Snake, olives: Int) -> Bool {
+  decreases (max(olives, 0), 0)
+
+  olives > 0 and not evidence.has_had_olive(eater) and every ring: Ring {
+    every olive: Olive {
+      every later: Evidence {
+        if is_honest(ring, evidence)
+            and olive.eater == eater
+            and could_answer(ring, olive)
+            and later.is_after(evidence, olive) {
+          is_solvable(later, olives - 1)
+        }
+      }
+    }
+  }
+}
+
+// Everyone who could safely get the next of these olives.
+pub fn safe_eaters(evidence: Evidence, olives: Size) -> List<Snake> {
+  claim never panics except ["deep recursion"]
+  claim terminates
+  claim every eater: Snake { result.has(eater) == is_safe(evidence, eater, olives) }
+
+  rings = rings_that_fit(evidence)
+  everyone.filter(eater => is_safe_in(rings, evidence, eater, olives))
+}
+
+fn is_solvable_in(rings: [Ring], evidence: Evidence, olives: Size) -> Bool {
+  proved require are_all_that_fit(rings, evidence)
+  decreases (olives, 1)
+
+  claim result == is_solvable(evidence, olives)
+
+  if rings.all(ring => ring.stranger() == rings[0].stranger()) { return true }
+  everyone.any(eater => is_safe_in(rings, evidence, eater, olives))
+}
+
+fn is_safe_in(rings: [Ring], evidence: Evidence, eater: Snake, olives: Size) -> Bool {
+  proved require are_all_that_fit(rings, evidence)
+  decreases (olives, 0)
+
+  claim result == is_safe(evidence, eater, olives)
+
+  if olives == 0 or evidence.has_had_olive(eater) { return false }
+  bad_answer_in(rings, evidence, eater, olives - 1) is none
+}
+
+// Returns an answer to this snake's olive that would leave too much for the olives after it.
+fn bad_answer_in(rings: [Ring], evidence: Evidence, eater: Snake, olives_after: Size) -> Olive? {
+  proved require are_all_that_fit(rings, evidence)
+  decreases (olives_after, 3)
+
+  for olive in possible_answers(rings, eater) {
+    remaining = rings.filter(ring => explains_olive(ring, olive))
+    if not is_solvable_in(remaining, evidence.with_olive(olive), olives_after) { return olive }
+  }
+
+  none
+}
+
+// What these rings could answer to an olive. Answers with no bluff in them come first.
+fn possible_answers(rings: [Ring], eater: Snake) -> List<Olive> {
+  var answers = List<Olive>()
+  for ring in rings { answers.push_unique(ring.hear_olive(eater, false)) }
+  for ring in rings { answers.push_unique(ring.hear_olive(eater, true)) }
+  answers
+}
