@@ -19,7 +19,7 @@ const servings_of_each_food = 3
 pub const full_report_count = 4
 
 // Plain reasoning leaves six suspects, each of whom really could be the stranger, and the olives
-// are sure to find out which. The planner knows how, so the hints and the ending can show it.
+// are sure to find out which. Short steps are enough to show it.
 pub spec fn is_fair(breakfast: Evidence) -> Bool {
   breakfast.olives.is_empty()
     and suspects(breakfast).size == suspect_count

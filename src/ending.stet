@@ -113,7 +113,7 @@ fn write_reasoning(edit page: Page, cast: Cast, ending: Ending) -> List<Snake> {
   if kept == ending.evidence.olives.size {
     in_doubt = possible
   } else {
-    // The solution has to stand without the olives that it drops, or it could need more than three.
+    // The solution has to stand without the olives that it drops, or it could need too many.
     start = if kept == 0 {
       "breakfast"
     } else {
@@ -127,6 +127,7 @@ fn write_reasoning(edit page: Page, cast: Cast, ending: Ending) -> List<Snake> {
   }
 
   write_olives(edit page, cast, ending, ending.solution.olives[kept..], edit known, edit in_doubt)
+  write_last_steps(edit page, cast, ending.solution, edit in_doubt)
   in_doubt
 }
 
@@ -158,16 +159,23 @@ fn write_rest_of_heard(
 
   rest = ending.evidence.olives[known.olives.size..]
   write_olives(edit page, cast, ending, rest, edit known, edit in_doubt)
+  write_last_steps(edit page, cast, ending.evidence, edit in_doubt)
+  in_doubt
+}
 
-  // Trying every ring waits until now, since a later olive may give a step that can be checked.
-  while next_step(cast, ending.evidence, edit in_doubt, "Medusa has") is some(step) {
-    invariant keeps_possible(in_doubt, ending.evidence)
+// Trying every ring waits for the last olive, since a later olive may give a step that can be
+// checked.
+fn write_last_steps(edit page: Page, cast: Cast, known: Evidence, edit in_doubt: List<Snake>) {
+  proved require keeps_possible(in_doubt, known)
+
+  claim every snake: Snake { in_doubt.has(snake) == could_be_stranger(known, snake) }
+
+  while next_step(cast, known, edit in_doubt, "Medusa has") is some(step) {
+    invariant keeps_possible(in_doubt, known)
     decreases in_doubt.size
 
     page.item("* {step}")
   }
-
-  in_doubt
 }
 
 // The stranger is still on the list, and no short step would clear anyone who is.

@@ -142,3 +142,7 @@ test "with no chain, the ending says that Medusa has tried every ring" {
   expect ending_text(28, [5], 0).1
     .contains("Medusa has tried every way of laying out the ring without")
 }
+
+test "the route goes back only to the last point at which some olive was safe" {
+  expect ending_text(104, [0, 3, 10], 1).1.contains("go back to just after Audrey's olive.")
+}

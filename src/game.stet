@@ -3,10 +3,9 @@
 import random { Rng }
 import ./breakfast { is_fair, olive_count, serve }
 import ./evidence { Evidence, Olive, Snake, everyone }
-import ./plan { best_eater, can_settle, has_plan, plan_has_next_olive, plan_survives_olive }
 import ./reasoning { suspects }
 import ./ring { Ring, could_answer, is_honest }
-import ./safety { is_safe }
+import ./safety { best_eater, can_solve, is_safe, is_settled, is_solvable }
 import ./search { ring_without }
 
 // The stranger objects to about one olive in three.
@@ -37,10 +36,10 @@ pub type Ending {
 }
   claim is_honest(@ring, @evidence) and is_honest(@ring, @solution)
   claim @solution.reports == @evidence.reports and @solution.olives.size <= olive_count
-  claim suspects(@solution) == [@ring.stranger()]
+  claim is_settled(@solution)
   claim adds_no_luck(@solution, @evidence)
 
-// Each olive in the solution is one that the player gave, or was sure to work at that point.
+// Each olive in the solution is one that the player gave, or was safe at that point.
 spec fn adds_no_luck(solution: Evidence, heard: Evidence) -> Bool {
   every at in 0..solution.olives.size {
     heard.olives.has(solution.olives[at]) or any earlier: Evidence {
@@ -117,15 +116,15 @@ pub fn Game.name(take self, named: Snake) -> Ending {
   Ending { named, ring: @ring, evidence: @evidence, solution: @solution() }
 }
 
-// Follows the player's olives up to the last point from which the plan was sure to finish, even if
-// it took luck to get there, and the plan's from then on.
+// Follows the player's olives up to the last point at which some olive was safe, even if it took
+// luck to get there, and Medusa's from then on.
 fn Game.solution(self) -> Evidence {
   claim result.reports == @evidence.reports and result.olives.size <= olive_count
-  claim is_honest(@ring, result) and suspects(result) == [@ring.stranger()]
+  claim is_honest(@ring, result) and is_settled(result)
   claim adds_no_luck(result, @evidence)
 
   var solution = copy @evidence
-  while not can_settle(solution, olive_count - solution.olives.size) {
+  while not can_solve(solution, olive_count - solution.olives.size) {
     // At worst this goes back to breakfast, which was fair.
     invariant @evidence.adds_to(solution)
     decreases solution.olives.size
@@ -133,24 +132,14 @@ fn Game.solution(self) -> Evidence {
     _ = solution.olives.pop() else panic("breakfast was fair")
   }
 
-  while suspects(solution).size > 1 {
-    // No answer that the ring gives can derail the plan.
-    invariant has_plan(solution, olive_count - solution.olives.size)
+  while not can_solve(solution, 0) {
+    // No answer that the ring gives can spoil a safe olive.
+    invariant is_solvable(solution, olive_count - solution.olives.size)
     invariant solution.reports == @evidence.reports and adds_no_luck(solution, @evidence)
     decreases olive_count - solution.olives.size
 
-    olives_left = olive_count - solution.olives.size
-    proof plan_has_next_olive(solution, olives_left)
-    eater = best_eater(solution, olives_left) else panic("the plan is sure to work")
-    spec before = solution
+    eater = best_eater(solution, olive_count - solution.olives.size) else panic("one is safe")
     solution.olives.push(@hear_olive(eater))
-    proof plan_survives_olive(
-      @ring,
-      before,
-      solution.olives[before.olives.size],
-      solution,
-      olives_left,
-    )
   }
 
   solution

@@ -1,8 +1,7 @@
 import ./breakfast { full_report_count, suspect_count }
 import ./evidence { Food, Tastes }
-import ./plan { best_eater }
 import ./safety { safe_eaters }
-import ./search { rings_that_fit }
+import ./search { possible_strangers, rings_that_fit }
 
 // A model, written from the spec's words: a ring is a list of eleven, and the twelfth is the
 // stranger.
@@ -84,7 +83,7 @@ fn is_safe_in_model(rings: [List<Snake>], eater: Snake, olives_after: Int) -> Bo
 // Follows the plan in all these rings, with the stranger both bluffing and keeping quiet at each
 // olive.
 fn always_finds_stranger(evidence: Evidence, rings: [List<Snake>], olives: Size) -> Bool {
-  if suspects(evidence) is [last] { return rings.all(ring => left_out_of(ring) == last) }
+  if possible_strangers(evidence) is [last] { return rings.all(ring => left_out_of(ring) == last) }
   eater = best_eater(evidence, olives) else return false
   rings_by_answer(rings, eater).all((objectors, remaining) => {
     always_finds_stranger(evidence.with_olive(Olive { eater, objectors }), remaining, olives - 1)
@@ -160,7 +159,7 @@ test "the solution keeps all that it can of the player's olives, and adds only s
   var game = Game.deal(seed), rng = random.new(seed), kept = copy game.evidence
   for eater in rng.sample(everyone, seed % 4) {
     _ = game.give_olive(eater)
-    if can_settle(game.evidence, game.olives_left()) { kept = copy game.evidence }
+    if can_solve(game.evidence, game.olives_left()) { kept = copy game.evidence }
   }
 
   solution = game.name(0).solution

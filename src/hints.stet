@@ -5,8 +5,8 @@ import ./cast { Cast }
 import ./evidence { Evidence, Snake, everyone }
 import ./explanation { method, next_step }
 import ./page { Page }
-import ./plan { best_eater }
 import ./ring { could_be_stranger, keeps_possible }
+import ./safety { best_eater }
 
 pub type Hints { pub readonly in_doubt: List<Snake> }
 
@@ -41,7 +41,7 @@ fn advice(cast: Cast, evidence: Evidence, in_doubt: [Snake], olives_left: Size) 
   suggestion = if best_eater(evidence, olives_left) is some(eater) {
     "Give {cast.name(eater)} an olive. Whoever objects, we'll have enough to finish."
   } else if olives_left > 0 {
-    "I can't see a sure way from here. Try an olive on one of them."
+    "No olive is safe now. Try one on any of them, and hope."
   } else {
     "I can't get any further. It could be any of them, so you'll have to guess."
   }

@@ -134,7 +134,7 @@ test "hints take one step at a time, cost nothing, and end in advice" with scena
 test "hints admit it when the olives have been wasted" with scenarios {
   with_tool(() => {
     hints = "hint\n".repeat(12)
-    expect replies("o d\no f\n{hints}").contains("I can't see a sure way from here.")
+    expect replies("o d\no f\n{hints}").contains("No olive is safe now.")
     expect replies("o d\no f\no e\n{hints}").contains("I can't get any further.")
   })
 }
@@ -199,5 +199,17 @@ test "Medusa suggests an olive for a snake that's left, ahead of one that a chai
     with scenarios {
   with_tool(() => {
     expect hints_after("o a\n", 203).contains("That leaves Gladys and Ivor. Give Gladys an olive.")
+  })
+}
+
+test "Medusa suggests a safe olive if there is one, and says so if there isn't" with scenarios {
+  set_time_limit(120s)
+  with_tool(() => {
+    expect hints_after("o Beryl\n", 3)
+      .contains("That leaves Ingrid and Julian. Give Ingrid an olive.")
+    expect hints_after("o Cynthia\n", 9)
+      .contains("That leaves Agnes, Basil, Dennis, Flora and Joyce. Give Agnes an olive.")
+    expect hints_after("o Ernest\n", 2)
+      .contains("No olive is safe now. Try one on any of them, and hope.")
   })
 }

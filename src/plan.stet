@@ -1,6 +1,5 @@
-// Chooses who should get an olive. It sees only the evidence, so a player could choose as well. It
-// counts on short steps alone, and dealing asks it, so a cleverer plan would change the seeds'
-// games.
+// Decides whether an ordinary breakfast can be solved. It counts on short steps alone, and so
+// misses some safe olives, but a cleverer plan would change the seeds' games.
 part plan_proof
 
 import ./evidence { Evidence, Olive, Snake, everyone }
@@ -10,7 +9,6 @@ import ./reasoning {
 }
 import ./ring { Ring, could_answer, is_honest }
 import ./safety { is_safe, is_solvable }
-import ./search { possible_strangers }
 
 // Whether this many olives are sure to leave one suspect, whoever objects to them.
 pub fn can_settle(evidence: Evidence, olives: Size) -> Bool {
@@ -22,29 +20,10 @@ pub fn can_settle(evidence: Evidence, olives: Size) -> Bool {
   claim if result { is_solvable(evidence, olives) } by { plan_is_solution(evidence, olives) }
 
   // An olive given to a suspect either exposes it or clears it, and the last suspect needs none.
-  suspects(evidence).size <= olives + 1
-    or first_sure_eater(evidence, olives, suspects(evidence)) is not none
+  suspects(evidence).size <= olives + 1 or first_sure_eater(evidence, olives) is not none
 }
 
-// Returns who should get the next of these olives, or none if every choice would need luck.
-pub fn best_eater(evidence: Evidence, olives: Size) -> Snake? {
-  claim every eater: Snake {
-    if result == eater { is_safe(evidence, eater, olives) }
-  } by {
-    planned_is_safe(evidence, eater, olives)
-  }
-
-  claim if result is some(eater) {
-    is_planned(evidence, eater, olives)
-  } else {
-    every eater: Snake { not is_planned(evidence, eater, olives) }
-  }
-
-  // Those who could be the stranger come first, since an olive that's given to one is never wasted.
-  first_sure_eater(evidence, olives, possible_strangers(evidence))
-}
-
-fn first_sure_eater(evidence: Evidence, olives: Size, favorites: [Snake]) -> Snake? {
+fn first_sure_eater(evidence: Evidence, olives: Size) -> Snake? {
   decreases (olives, 1)
 
   claim if result is some(eater) {
@@ -55,7 +34,7 @@ fn first_sure_eater(evidence: Evidence, olives: Size, favorites: [Snake]) -> Sna
 
   if olives == 0 { return none }
   in_doubt = suspects(evidence)
-  eaters = favorites + everyone.filter(snake => not favorites.has(snake))
+  eaters = in_doubt + everyone.filter(snake => not in_doubt.has(snake))
   prove every snake: Snake { eaters.has(snake) }
   for eater in eaters {
     if is_sure(evidence, eater, in_doubt, olives) { return eater }

@@ -3,15 +3,15 @@ import ./samples { all_figs, twins }
 test "two suspects take one olive, which goes to one of them" {
   expect not can_settle(twins(), 0)
   expect can_settle(twins(), 1)
-  expect best_eater(twins(), 1) == 10
+  expect first_sure_eater(twins(), 1) == 10
 }
 
 test "three olives can't be sure of twelve suspects" { expect not can_settle(all_figs(), 3) }
 
 test "one olive can't be sure of three suspects who could lie anywhere" {
   evidence = all_figs().with_olive(Olive { eater: 3, objectors: [0, 7, 9] })
-  expect best_eater(evidence, 1) is none
-  expect best_eater(evidence, 2) == 0
+  expect first_sure_eater(evidence, 1) is none
+  expect first_sure_eater(evidence, 2) == 0
 }
 
 test "the outcomes allow for a bluff" {

@@ -96,7 +96,7 @@ proof fn planned_is_safe(evidence: Evidence, eater: Snake, olives: Int) {
 }
 
 // With few enough suspects, any of them will do.
-pub proof fn plan_has_next_olive(evidence: Evidence, olives: Int) {
+proof fn plan_has_next_olive(evidence: Evidence, olives: Int) {
   require has_plan(evidence, olives), suspects(evidence).size > 1
 
   claim any eater: Snake { is_planned(evidence, eater, olives) }
@@ -125,7 +125,7 @@ pub proof fn plan_has_next_olive(evidence: Evidence, olives: Int) {
 }
 
 // Whatever a real ring answers, the plan goes on.
-pub proof fn plan_survives_olive(
+proof fn plan_survives_olive(
   ring: Ring,
   evidence: Evidence,
   olive: Olive,

@@ -1,8 +1,8 @@
 // Tells a safe olive from a gamble, by trying it in every ring that fits. It sees only the
 // evidence, so a player could tell as well.
 import ./evidence { Evidence, Olive, Snake, everyone }
-import ./ring { Ring, could_answer, is_honest }
-import ./search { are_all_that_fit, explains_olive, rings_that_fit }
+import ./ring { Ring, could_answer, could_be_stranger, is_honest }
+import ./search { are_all_that_fit, explains_olive, possible_strangers, rings_that_fit }
 
 // Only one snake could be the stranger.
 pub spec fn is_settled(evidence: Evidence) -> Bool {
@@ -49,6 +49,32 @@ pub fn safe_eaters(evidence: Evidence, olives: Size) -> List<Snake> {
 
   rings = rings_that_fit(evidence)
   everyone.filter(eater => is_safe_in(rings, evidence, eater, olives))
+}
+
+// Returns who should get the next of these olives, or none if every choice would be a gamble.
+pub fn best_eater(evidence: Evidence, olives: Size) -> Snake? {
+  claim if result is some(eater) {
+    is_safe(evidence, eater, olives)
+  } else {
+    every eater: Snake { not is_safe(evidence, eater, olives) }
+  }
+
+  // Those who could be the stranger come first, since an olive that's given to one is never wasted.
+  claim every snake: Snake {
+    if could_be_stranger(evidence, snake) and is_safe(evidence, snake, olives) {
+      result is some(eater) and could_be_stranger(evidence, eater)
+    }
+  }
+
+  rings = rings_that_fit(evidence)
+  possible_strangers(evidence).first_where(eater => is_safe_in(rings, evidence, eater, olives))
+    else everyone.first_where(eater => is_safe_in(rings, evidence, eater, olives))
+}
+
+pub fn can_solve(evidence: Evidence, olives: Size) -> Bool {
+  claim result == is_solvable(evidence, olives)
+
+  is_solvable_in(rings_that_fit(evidence), evidence, olives)
 }
 
 fn is_solvable_in(rings: [Ring], evidence: Evidence, olives: Size) -> Bool {
