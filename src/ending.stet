@@ -1,7 +1,9 @@
 // What happens once a snake has been named.
+import ./breakfast { olive_count }
 import ./cast { Cast, pick }
 import ./evidence { Evidence, Olive, Snake, everyone }
 import ./explanation { checkable_step, method, next_step }
+import ./gamble { gamble_text }
 import ./game { Ending }
 import ./page { Page }
 import ./reasoning { has_only_suspects }
@@ -52,6 +54,11 @@ pub fn write_ending(edit page: Page, cast: Cast, ending: Ending) {
   page.gap()
   write_ring(edit page, cast, ending)
   page.gap()
+  if not ending.evidence.olives.is_empty() {
+    page.paragraph(gamble_text(cast, ending.evidence, olive_count))
+    page.gap()
+  }
+
   page.paragraph(verdict_text(cast, ending.named, judge(ending)))
 }
 

@@ -50,8 +50,17 @@ pub fn Evidence.has_had_olive(self, snake: Snake) -> Bool {
   @olives.any(olive => olive.eater == snake)
 }
 
+pub spec fn Evidence.has_no_second_helping(self) -> Bool {
+  @olives.all_distinct(olive => olive.eater)
+}
+
 // What was known before any olive.
 pub fn Evidence.at_breakfast(self) -> Evidence { Evidence { reports: @reports } }
+
+// What was known when the olive at this position was given.
+pub fn Evidence.before_olive(self, at: Size) -> Evidence {
+  Evidence { reports: @reports, olives: @olives[..at] }
+}
 
 pub fn Evidence.with_olive(self, take olive: Olive) -> Evidence {
   Evidence { reports: @reports, olives: @olives + [olive] }

@@ -18,7 +18,7 @@ pub unique type Game {
 }
   // No real snake has ever lied, at breakfast or about an olive.
   claim is_honest(@ring, @evidence)
-  claim @evidence.olives.size <= olive_count
+  claim @evidence.olives.size <= olive_count and @evidence.has_no_second_helping()
   // Nobody has objected to the stranger's olive, not even the stranger.
   claim every olive in @evidence.olives {
     if olive.eater == @ring.stranger() { olive.objectors.is_empty() }
@@ -35,6 +35,7 @@ pub type Ending {
   pub readonly solution: Evidence,  // The same breakfast, with olives that leave one suspect.
 }
   claim is_honest(@ring, @evidence) and is_honest(@ring, @solution)
+  claim @evidence.olives.size <= olive_count and @evidence.has_no_second_helping()
   claim @solution.reports == @evidence.reports and @solution.olives.size <= olive_count
   claim is_settled(@solution)
   claim adds_no_luck(@solution, @evidence)

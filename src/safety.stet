@@ -41,6 +41,14 @@ pub spec fn is_safe(evidence: Evidence, eater: Snake, olives: Int) -> Bool {
   }
 }
 
+// The player could hear this next, and it would leave too much for the olives after it.
+pub spec fn is_bad_answer(evidence: Evidence, olive: Olive, olives_after: Int) -> Bool {
+  any ring: Ring { is_honest(ring, evidence) and could_answer(ring, olive) }
+    and any later: Evidence {
+      later.is_after(evidence, olive) and not is_solvable(later, olives_after)
+    }
+}
+
 // Everyone who could safely get the next of these olives.
 pub fn safe_eaters(evidence: Evidence, olives: Size) -> List<Snake> {
   claim never panics except ["deep recursion"]
@@ -77,6 +85,18 @@ pub fn can_solve(evidence: Evidence, olives: Size) -> Bool {
   is_solvable_in(rings_that_fit(evidence), evidence, olives)
 }
 
+// Returns an answer which shows that this snake's olive is a gamble, or none if it's safe.
+pub fn bad_answer(evidence: Evidence, eater: Snake, olives_after: Size) -> Olive? {
+  proved require not evidence.has_had_olive(eater)
+
+  claim (result is none) == is_safe(evidence, eater, olives_after + 1)
+  claim if result is some(olive) {
+    olive.eater == eater and is_bad_answer(evidence, olive, olives_after)
+  }
+
+  bad_answer_in(rings_that_fit(evidence), evidence, eater, olives_after)
+}
+
 fn is_solvable_in(rings: [Ring], evidence: Evidence, olives: Size) -> Bool {
   proved require are_all_that_fit(rings, evidence)
   decreases (olives, 1)
@@ -97,10 +117,14 @@ fn is_safe_in(rings: [Ring], evidence: Evidence, eater: Snake, olives: Size) -> 
   bad_answer_in(rings, evidence, eater, olives - 1) is none
 }
 
-// Returns an answer to this snake's olive that would leave too much for the olives after it.
 fn bad_answer_in(rings: [Ring], evidence: Evidence, eater: Snake, olives_after: Size) -> Olive? {
-  proved require are_all_that_fit(rings, evidence)
-  decreases (olives_after, 3)
+  proved require are_all_that_fit(rings, evidence) and not evidence.has_had_olive(eater)
+  decreases (olives_after, 2)
+
+  claim (result is none) == is_safe(evidence, eater, olives_after + 1)
+  claim if result is some(olive) {
+    olive.eater == eater and is_bad_answer(evidence, olive, olives_after)
+  }
 
   for olive in possible_answers(rings, eater) {
     remaining = rings.filter(ring => explains_olive(ring, olive))

@@ -1,0 +1,72 @@
+// Judges the player's olives. It isn't given the ring, and judges each olive by those before it.
+import ./cast { Cast }
+import ./evidence { Evidence, Olive, Snake }
+import ./ring { could_be_stranger }
+import ./safety { bad_answer, can_solve, is_bad_answer, is_safe, is_solvable, safe_eaters }
+import ./search { possible_strangers }
+
+data Gamble {
+  at: Size,           // How many olives came before it.
+  answer: Olive,      // An answer that would leave too much for the olives after it.
+  left: List<Snake>,  // Who could be the stranger after that answer.
+  safe: List<Snake>,  // Who was safe to feed instead.
+}
+
+// Whether the olive at this position was safe, on what had been heard by then.
+spec fn was_safe(heard: Evidence, at: Size, olive_count: Int) -> Bool {
+  at < heard.olives.size
+    and is_safe(heard.before_olive(at), heard.olives[at].eater, olive_count - at)
+}
+
+fn first_gamble(heard: Evidence, olive_count: Size) -> Gamble? {
+  proved require heard.olives.size <= olive_count and heard.has_no_second_helping()
+
+  claim if result is some(gamble) {
+    gamble.at < heard.olives.size
+      and not was_safe(heard, gamble.at, olive_count)
+      and every at in 0..gamble.at { was_safe(heard, at, olive_count) }
+  } else {
+    every at in 0..heard.olives.size { was_safe(heard, at, olive_count) }
+  }
+
+  for at, olive in heard.olives {
+    invariant every done in 0..at { was_safe(heard, done, olive_count) }
+
+    known = heard.before_olive(at)
+    olives_after = olive_count - at - 1
+    example = bad_answer(known, olive.eater, olives_after) else continue
+    answer = if can_solve(known.with_olive(olive), olives_after) { example } else { olive }
+    left = possible_strangers(known.with_olive(answer))
+    return Gamble { at, answer, left, safe: safe_eaters(known, olive_count - at) }
+  }
+
+  none
+}
+
+// The ending's paragraph on the player's olives.
+pub fn gamble_text(cast: Cast, heard: Evidence, olive_count: Size) -> Text {
+  proved require heard.olives.size <= olive_count and heard.has_no_second_helping()
+
+  gamble = first_gamble(heard, olive_count) else return "None of your olives was a gamble."
+  olive = heard.olives[gamble.at]
+  risk = risk_text(cast, gamble, olive, olive_count - gamble.at - 1)
+  safe = if gamble.safe.size == 1 { "The only safe one was" } else { "The safe ones were" }
+  "Your olive to {cast.name(olive.eater)} was a gamble. {risk} {safe} {cast.list(gamble.safe)}."
+}
+
+fn risk_text(cast: Cast, gamble: Gamble, heard: Olive, olives_after: Size) -> Text {
+  objectors = cast.list(gamble.answer.objectors)
+  left = cast.list(gamble.left)
+  trouble = if olives_after == 0 {
+    "with the jar empty and no way to tell them apart"
+  } else {
+    "and with {olives_after.with_noun("olive", "olives")} you couldn't have been sure to tell them apart"
+  }
+
+  if gamble.answer == heard {
+    return "{objectors} did object, which left {left}, {trouble}."
+  }
+
+  only = if gamble.answer.objectors.all(snake => heard.objectors.has(snake)) { "only " } else { "" }
+  "Had {only}{objectors} objected, {left} would have been left, {trouble}. You got away with it."
+}
