@@ -1,13 +1,18 @@
 // Makes up a breakfast that's worth solving. It doesn't say who the stranger is.
 import random { Rng }
-import ./evidence { Evidence, Food, Report, Tastes, everyone, snake_count }
+import ./evidence { Evidence, Food, Report, Snake, Tastes, everyone, snake_count }
 import ./plan { can_settle, has_plan }
 import ./reasoning { suspects }
 import ./ring { could_be_stranger, ring_size }
-import ./safety { is_solvable }
+import ./safety { is_safe, is_solvable, safe_eaters }
 import ./search { possible_strangers }
 
-pub const olive_count = 3
+// Each is dealt from its own stream of the seed, so that one doesn't spoil the other. The cast has
+// the streams from 1 up.
+pub table Difficulty | olive_count: Size | stream: Int {
+  ordinary           | 3                 | 0
+  hard               | 2                 | -1
+}
 
 // Feeding suspects one at a time is only sure to settle four, so six call for some thought about
 // who lies beside whom.
@@ -19,33 +24,44 @@ const servings_of_each_food = 3
 pub const full_report_count = 4
 
 // Plain reasoning leaves six suspects, each of whom really could be the stranger, and the olives
-// are sure to find out which. Short steps are enough to show it.
-pub spec fn is_fair(breakfast: Evidence) -> Bool {
+// are sure to find out which.
+pub spec fn is_fair(breakfast: Evidence, difficulty: Difficulty) -> Bool {
   breakfast.olives.is_empty()
     and suspects(breakfast).size == suspect_count
     and every snake in suspects(breakfast) { could_be_stranger(breakfast, snake) }
-    and is_solvable(breakfast, olive_count)
-    and has_plan(breakfast, olive_count)
+    and is_solvable(breakfast, difficulty.olive_count)
+    and match difficulty {
+      :ordinary => has_plan(breakfast, difficulty.olive_count)
+      :hard => has_one_safe_olive(breakfast, difficulty.olive_count)
+    }
 }
 
-// About one draft in a hundred is fair, so this doesn't take long.
-pub fn serve(edit rng: Rng) -> Evidence {
-  claim never panics except ["deep recursion"]
-  claim is_fair(result)
-
-  loop {
-    breakfast = Evidence { reports: draft(edit rng) }
-    if is_worth_serving(breakfast) { return breakfast }
+spec fn has_one_safe_olive(breakfast: Evidence, olives: Int) -> Bool {
+  any only: Snake {
+    every eater: Snake { is_safe(breakfast, eater, olives) == (eater == only) }
   }
 }
 
-fn is_worth_serving(breakfast: Evidence) -> Bool {
-  claim if result and breakfast.olives.is_empty() { is_fair(breakfast) }
+// One draft in a hundred or two is fair, so this doesn't take long.
+pub fn serve(edit rng: Rng, difficulty: Difficulty) -> Evidence {
+  claim never panics except ["deep recursion"]
+  claim is_fair(result, difficulty)
+
+  loop {
+    breakfast = Evidence { reports: draft(edit rng) }
+    if is_worth_serving(breakfast, difficulty) { return breakfast }
+  }
+}
+
+fn is_worth_serving(breakfast: Evidence, difficulty: Difficulty) -> Bool {
+  claim if result and breakfast.olives.is_empty() { is_fair(breakfast, difficulty) }
 
   in_doubt = suspects(breakfast)
-  in_doubt.size == suspect_count
-    and possible_strangers(breakfast) == in_doubt
-    and can_settle(breakfast, olive_count)
+  if in_doubt.size != suspect_count or possible_strangers(breakfast) != in_doubt { return false }
+  match difficulty {
+    :ordinary => can_settle(breakfast, difficulty.olive_count)
+    :hard => safe_eaters(breakfast, difficulty.olive_count).size == 1
+  }
 }
 
 // Feeds a ring of eleven, adds a twelfth who invents its tastes, and shuffles them all.

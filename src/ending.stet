@@ -1,5 +1,4 @@
 // What happens once a snake has been named.
-import ./breakfast { olive_count }
 import ./cast { Cast, pick }
 import ./evidence { Evidence, Olive, Snake, everyone }
 import ./explanation { checkable_step, method, next_step }
@@ -55,7 +54,7 @@ pub fn write_ending(edit page: Page, cast: Cast, ending: Ending) {
   write_ring(edit page, cast, ending)
   page.gap()
   if not ending.evidence.olives.is_empty() {
-    page.paragraph(gamble_text(cast, ending.evidence, olive_count))
+    page.paragraph(gamble_text(cast, ending.evidence, ending.difficulty.olive_count))
     page.gap()
   }
 

@@ -1,8 +1,14 @@
 import random
+import ./breakfast { Difficulty }
 import ./game { Game }
 
-fn ending_text(seed: Int, eaters: [Snake], named: Snake) -> (Ending, Text) {
-  var game = Game.deal(seed), page = Page.new()
+fn ending_text(
+  seed: Int,
+  eaters: [Snake],
+  named: Snake,
+  difficulty: Difficulty = :ordinary,
+) -> (Ending, Text) {
+  var game = Game.deal(seed, difficulty), page = Page.new()
   for eater in eaters {
     _ = game.give_olive(eater) catch _ { continue }
   }
@@ -53,9 +59,10 @@ test "however the olives are spent, the ending clears all eleven and names the s
   seed: Int,
   eaters: List<Snake>,
   named: Snake,
+  difficulty: Difficulty,
 ) {
   set_time_limit(120s)
-  (ending, text) = ending_text(seed, eaters, named)
+  (ending, text) = ending_text(seed, eaters, named, difficulty)
   cast = Cast.new(seed, :plain)
   stranger = ending.ring.stranger()
   route = route_in(text)
@@ -65,7 +72,8 @@ test "however the olives are spent, the ending clears all eleven and names the s
 
   expect text.contains("That leaves only {cast.name(stranger)},")
   expect text.contains("you are right") == (named == stranger)
-  expect route.count("You gave") + route.count("Had you given") <= 3
+  expect route.count("You gave") + route.count("Had you given")
+    <= if difficulty is :hard { 2 } else { 3 }
   for eater in everyone { expect_true_of_olive(text, cast, ending, eater) }
 }
 

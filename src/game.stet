@@ -1,7 +1,7 @@
 // One morning's game. The ring is private, so nothing that's printed can depend on who the stranger
 // is, except through an olive, until the player names a snake and the game is over.
 import random { Rng }
-import ./breakfast { is_fair, olive_count, serve }
+import ./breakfast { Difficulty, is_fair, serve }
 import ./evidence { Evidence, Olive, Snake, everyone }
 import ./reasoning { suspects }
 import ./ring { Ring, could_answer, is_honest }
@@ -12,50 +12,52 @@ import ./search { ring_without }
 const bluff_odds = 3
 
 pub unique type Game {
+  pub readonly difficulty: Difficulty,
   pub readonly evidence: Evidence,
   ring: Ring,
   bluffs_at: List<Snake>,  // The stranger will object if one of these gets an olive.
 }
   // No real snake has ever lied, at breakfast or about an olive.
   claim is_honest(@ring, @evidence)
-  claim @evidence.olives.size <= olive_count and @evidence.has_no_second_helping()
+  claim @evidence.olives.size <= @difficulty.olive_count and @evidence.has_no_second_helping()
   // Nobody has objected to the stranger's olive, not even the stranger.
   claim every olive in @evidence.olives {
     if olive.eater == @ring.stranger() { olive.objectors.is_empty() }
   }
   // Whoever the stranger is, the player could have found it without luck.
-  claim is_fair(@evidence.at_breakfast())
+  claim is_fair(@evidence.at_breakfast(), @difficulty)
 
 pub type Refusal = no_olives_left | has_had_one
 
 pub type Ending {
+  pub readonly difficulty: Difficulty,
   pub readonly named: Snake,
   pub readonly ring: Ring,
   pub readonly evidence: Evidence,  // What the player heard.
   pub readonly solution: Evidence,  // The same breakfast, with olives that leave one suspect.
 }
   claim is_honest(@ring, @evidence) and is_honest(@ring, @solution)
-  claim @evidence.olives.size <= olive_count and @evidence.has_no_second_helping()
-  claim @solution.reports == @evidence.reports and @solution.olives.size <= olive_count
+  claim @evidence.olives.size <= @difficulty.olive_count and @evidence.has_no_second_helping()
+  claim @solution.reports == @evidence.reports and @solution.olives.size <= @difficulty.olive_count
   claim is_settled(@solution)
-  claim adds_no_luck(@solution, @evidence)
+  claim adds_no_luck(@solution, @evidence, @difficulty)
 
 // Each olive in the solution is one that the player gave, or was safe at that point.
-spec fn adds_no_luck(solution: Evidence, heard: Evidence) -> Bool {
+spec fn adds_no_luck(solution: Evidence, heard: Evidence, difficulty: Difficulty) -> Bool {
   every at in 0..solution.olives.size {
     heard.olives.has(solution.olives[at]) or any earlier: Evidence {
       earlier.reports == solution.reports
         and earlier.olives == solution.olives[..at]
-        and is_safe(earlier, solution.olives[at].eater, olive_count - at)
+        and is_safe(earlier, solution.olives[at].eater, difficulty.olive_count - at)
     }
   }
 }
 
 // The stranger is drawn only after breakfast is fixed, from all who could be. So no habit of the
 // snakes' reports, such as how many tastes they name, makes one suspect likelier than another.
-pub fn Game.deal(seed: Int) -> Game uses nothing {
+pub fn Game.deal(seed: Int, difficulty: Difficulty = :ordinary) -> Game uses nothing {
   claim never panics except ["deep recursion"]
-  claim is_fair(result.evidence)
+  claim result.difficulty == difficulty and is_fair(result.evidence, difficulty)
 
   // The stranger is whoever one draw from all the suspects gave.
   claim Rng.choice.calls.size == 1
@@ -63,16 +65,22 @@ pub fn Game.deal(seed: Int) -> Game uses nothing {
     candidates == suspects(result.evidence) and drawn == result.ring.stranger()
   }
 
-  var rng = random.new(seed)
-  evidence = serve(edit rng)
+  var rng = random.stream(seed, difficulty.stream)
+  evidence = serve(edit rng, difficulty)
   stranger = rng.choice(suspects(evidence)) else panic("a fair breakfast has suspects")
-  Game.with_stranger(evidence, stranger, edit rng)
+  Game.with_stranger(difficulty, evidence, stranger, edit rng)
 }
 
 // Hides a ring behind the breakfast. The choice of stranger changes nothing that the player sees.
-pub fn Game.with_stranger(evidence: Evidence, stranger: Snake, edit rng: Rng) -> Game {
-  proved require is_fair(evidence) and suspects(evidence).has(stranger)
+pub fn Game.with_stranger(
+  difficulty: Difficulty,
+  evidence: Evidence,
+  stranger: Snake,
+  edit rng: Rng,
+) -> Game {
+  proved require is_fair(evidence, difficulty) and suspects(evidence).has(stranger)
 
+  claim result.difficulty == difficulty
   claim result.evidence == evidence and result.ring.stranger() == stranger
 
   var snakes = everyone
@@ -83,14 +91,15 @@ pub fn Game.with_stranger(evidence: Evidence, stranger: Snake, edit rng: Rng) ->
     if rng.below(bluff_odds) == 0 { bluffs_at.push(snake) }
   }
 
-  Game { evidence, ring, bluffs_at }
+  Game { difficulty, evidence, ring, bluffs_at }
 }
 
-pub fn Game.olives_left(self) -> Size { olive_count - @evidence.olives.size }
+pub fn Game.olives_left(self) -> Size { @difficulty.olive_count - @evidence.olives.size }
 
 pub fn Game.give_olive(edit self, eater: Snake) -> Olive {
   claim fails
-    == ((old @evidence).olives.size == olive_count or (old @evidence).has_had_olive(eater))
+    == ((old @evidence).olives.size == @difficulty.olive_count
+      or (old @evidence).has_had_olive(eater))
   claim if fails {
     @evidence == old @evidence
   } else {
@@ -101,6 +110,7 @@ pub fn Game.give_olive(edit self, eater: Snake) -> Olive {
   claim if succeeds { could_answer(@ring, result) }
   claim if succeeds { result.objectors.size <= 3 }
   claim @ring == old @ring and @evidence.reports == (old @evidence).reports
+  claim @difficulty == old @difficulty
 
   if @olives_left() == 0 { fail Refusal.no_olives_left }
   if @evidence.has_had_olive(eater) { fail Refusal.has_had_one }
@@ -113,17 +123,19 @@ pub fn Game.name(take self, named: Snake) -> Ending {
   claim never panics except ["deep recursion"]
   claim terminates
   claim result.named == named and result.ring == old @ring and result.evidence == old @evidence
+  claim result.difficulty == old @difficulty
 
-  Ending { named, ring: @ring, evidence: @evidence, solution: @solution() }
+  Ending { difficulty: @difficulty, named, ring: @ring, evidence: @evidence, solution: @solution() }
 }
 
 // Follows the player's olives up to the last point at which some olive was safe, even if it took
 // luck to get there, and Medusa's from then on.
 fn Game.solution(self) -> Evidence {
-  claim result.reports == @evidence.reports and result.olives.size <= olive_count
+  claim result.reports == @evidence.reports and result.olives.size <= @difficulty.olive_count
   claim is_honest(@ring, result) and is_settled(result)
-  claim adds_no_luck(result, @evidence)
+  claim adds_no_luck(result, @evidence, @difficulty)
 
+  olive_count = @difficulty.olive_count
   var solution = copy @evidence
   while not can_solve(solution, olive_count - solution.olives.size) {
     // At worst this goes back to breakfast, which was fair.
@@ -136,7 +148,8 @@ fn Game.solution(self) -> Evidence {
   while not can_solve(solution, 0) {
     // No answer that the ring gives can spoil a safe olive.
     invariant is_solvable(solution, olive_count - solution.olives.size)
-    invariant solution.reports == @evidence.reports and adds_no_luck(solution, @evidence)
+    invariant solution.reports == @evidence.reports
+      and adds_no_luck(solution, @evidence, @difficulty)
     decreases olive_count - solution.olives.size
 
     eater = best_eater(solution, olive_count - solution.olives.size) else panic("one is safe")

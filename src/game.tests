@@ -169,3 +169,19 @@ test "the solution keeps all that it can of the player's olives, and adds only s
     kept.olives.push(olive)
   }
 }
+
+test "in the model, a hard morning has six suspects and one safe first olive, and two olives will do" {
+  set_time_limit(120s)
+  breakfast = Game.deal(each(0..12), :hard).evidence
+  rings = every_ring(breakfast)
+  expect everyone.count(snake => rings.any(ring => left_out_of(ring) == snake)) == 6
+  expect everyone.count(snake => is_safe_in_model(rings, snake, 1)) == 1
+  expect always_finds_stranger(breakfast, rings, 2)
+}
+
+test "a hard morning refuses a third olive" {
+  var game = Game.deal(1, :hard)
+  _ = game.give_olive(0)
+  _ = game.give_olive(1)
+  expect game.give_olive(2) fails :no_olives_left
+}

@@ -1,6 +1,6 @@
 // Medusa thinks aloud, one step for each time that she's asked. She knows only what the player
 // does.
-import ./breakfast { olive_count }
+import ./breakfast { Difficulty }
 import ./cast { Cast }
 import ./evidence { Evidence, Snake, everyone }
 import ./explanation { method, next_step }
@@ -17,13 +17,14 @@ pub fn Hints.write_next(
   edit page: Page,
   cast: Cast,
   evidence: Evidence,
-  olives_left: Size,
+  difficulty: Difficulty,
 ) {
   proved require keeps_possible(@in_doubt, evidence)
-  proved require olives_left == olive_count - evidence.olives.size
+  proved require evidence.olives.size <= difficulty.olive_count
 
   claim keeps_possible(@in_doubt, evidence)
 
+  olives_left = difficulty.olive_count - evidence.olives.size
   preface = if @in_doubt.size == everyone.size { "{method} " } else { "" }
   thought = next_step(cast, evidence, edit @in_doubt, "I have")
     else advice(cast, evidence, @in_doubt, olives_left)

@@ -43,13 +43,13 @@ fn offer_olive(edit page: Page, cast: Cast, edit game: Game, eater: Snake) {
 
 fn opening(game: Game, cast: Cast, seed: Int) -> Page {
   var page = Page.new()
-  scenes.write_opening(edit page, cast, game.evidence, seed)
+  scenes.write_opening(edit page, cast, game.evidence, game.difficulty, seed)
   page
 }
 
-// Two games with the same breakfast open alike, whoever their strangers are.
+// Two games with the same difficulty and breakfast open alike, whoever their strangers are.
 pub proof fn opening_keeps_the_secret(one: Game, other: Game, cast: Cast, seed: Int) {
-  require one.evidence == other.evidence
+  require one.difficulty == other.difficulty and one.evidence == other.evidence
 
   claim identical(opening(one, cast, seed), opening(other, cast, seed))
 }
@@ -95,7 +95,7 @@ fn play(take game: Game, cast: Cast, seed: Int) uses Console, Stdin, files.read 
       }
       :notes => scenes.write_notes(edit page, cast, game.evidence)
       :look => scenes.write_breakfast(edit page, cast, game.evidence)
-      :hint => hints.write_next(edit page, cast, game.evidence, game.olives_left())
+      :hint => hints.write_next(edit page, cast, game.evidence, game.difficulty)
       :help => scenes.write_help(edit page)
       :quit => break
     }

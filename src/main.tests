@@ -89,7 +89,7 @@ fn main_with_chosen_stranger() -> u8 {
   [some(seed), some(at)] = Env.args().map(word => word.to_int())[..] else panic("two numbers")
   breakfast = Game.deal(seed).evidence
   var rng = random.new(at)
-  game = Game.with_stranger(breakfast, suspects(breakfast)[at], edit rng)
+  game = Game.with_stranger(:ordinary, breakfast, suspects(breakfast)[at], edit rng)
   play(game, Cast.new(seed, :ansi256), seed) catch _ { return 2 }
   0
 }

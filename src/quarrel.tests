@@ -1,4 +1,4 @@
-import ./breakfast { full_report_count, olive_count }
+import ./breakfast { Difficulty, full_report_count }
 import ./evidence { Food, Report, Snake }
 import ./game { Game }
 import ./samples
@@ -117,7 +117,7 @@ test "an olive's eater is named, and just its objectors speak" (
 ) {
   cast = Cast.new(seed, :plain)
   var page = Page.new()
-  write_olive(edit page, cast, Olive { eater, objectors }, each(0..olive_count))
+  write_olive(edit page, cast, Olive { eater, objectors }, each(0..Difficulty.ordinary.olive_count))
   speakers =
     page.lines.filter(line => line.starts_with("  ")).map(line => "{line.trim().cut(':').0}")
   narration = page.lines.filter(line => not line.starts_with("  ")).join(" ")

@@ -1,5 +1,5 @@
 // What the player reads while the game is on. Nothing here is given the ring.
-import ./breakfast { olive_count }
+import ./breakfast { Difficulty }
 import ./cast { Cast }
 import ./command { Mistake }
 import ./evidence { Evidence, Food, Olive, Snake, Tastes, everyone }
@@ -8,7 +8,13 @@ import ./heads { write_heads }
 import ./page { Page }
 import ./quarrel { write_quarrel }
 
-pub fn write_opening(edit page: Page, cast: Cast, evidence: Evidence, seed: Int) {
+pub fn write_opening(
+  edit page: Page,
+  cast: Cast,
+  evidence: Evidence,
+  difficulty: Difficulty,
+  seed: Int,
+) {
   page.line("ONE SNAKE TOO MANY (seed {seed})")
   page.gap()
   page.paragraph(
@@ -16,7 +22,7 @@ pub fn write_opening(edit page: Page, cast: Cast, evidence: Evidence, seed: Int)
   )
   page.gap()
   page.paragraph(
-    "\"One of them isn't mine,\" she says, very quietly, with her eyes shut for your sake. \"Would you mind?\" You have {olive_count} olives left in the jar."
+    "\"One of them isn't mine,\" she says, very quietly, with her eyes shut for your sake. \"Would you mind?\" You have {difficulty.olive_count} olives left in the jar."
   )
   page.gap()
   write_rules(edit page)
