@@ -19,6 +19,7 @@ const fresh_seed_limit = 100_000
 // Medusa has eleven snakes, and twelve want breakfast. Find the one that isn't attached.
 data Options {
   seed: Int?,   // play the morning that has this number
+  hard: Bool,   // play with two olives, and only one safe way to spend the first
   color: Bool,  // use the crayons even if the output isn't a terminal
 }
 
@@ -67,7 +68,7 @@ fn play(take game: Game, cast: Cast, seed: Int) uses Console, Stdin, files.read 
   claim before Game.name(_, named) { last command.parse returned :name(asked) and asked == named }
 
   // Nor does the player leave, except by quitting or at the end of the input.
-  claim before scenes.write_leaving(_, _) {
+  claim before scenes.write_leaving(_, _, _) {
     last command.parse returned :quit or last io.Reader.read_line returned none
   }
 
@@ -96,13 +97,13 @@ fn play(take game: Game, cast: Cast, seed: Int) uses Console, Stdin, files.read 
       :notes => scenes.write_notes(edit page, cast, game.evidence)
       :look => scenes.write_breakfast(edit page, cast, game.evidence)
       :hint => hints.write_next(edit page, cast, game.evidence, game.difficulty)
-      :help => scenes.write_help(edit page)
+      :help => scenes.write_help(edit page, game.difficulty)
       :quit => break
     }
   }
 
   page = Page.new()
-  scenes.write_leaving(edit page, seed)
+  scenes.write_leaving(edit page, game.difficulty, seed)
   print(page, cast)
 }
 
@@ -110,6 +111,7 @@ fn main() -> u8 {
   options = cli.read<Options>("snakes") catch e { return cli.report(e) }
   seed = options.seed else Random.below(fresh_seed_limit)
   cast = Cast.new(seed, if options.color { :ansi256 } else { terminal.palette(:output) })
-  play(Game.deal(seed), cast, seed) catch e { return io.report(2, "snakes: {e}") }
+  game = Game.deal(seed, if options.hard { :hard } else { :ordinary })
+  play(game, cast, seed) catch e { return io.report(2, "snakes: {e}") }
   0
 }

@@ -1,6 +1,7 @@
 // These tests run the real main on a simulated machine.
 import random
 import server/scenarios { becomes_true, run_command, start_command }
+import ./breakfast { Difficulty }
 import ./evidence { everyone }
 import ./reasoning { suspects }
 
@@ -30,8 +31,8 @@ test "a seed has to be a number" with scenarios {
 
 // Returns what's printed after the first prompt, as one line. In seed 7, Hilda is the stranger, and
 // Audrey lies between Felix and Ivor.
-fn replies(input: [u8], seed: Int = 7) -> Text {
-  outcome = run_command("--seed {seed}", input: input)
+fn replies(input: [u8], seed: Int = 7, flags: Str = "") -> Text {
+  outcome = run_command("--seed {seed} {flags}", input: input)
   expect outcome.exit_code == 0 and outcome.stderr == ""
   expect outcome.stdout.ends_with("\n") and outcome.stdout.lines().all(line => line.size < 80)
   (_, some(rest)) = outcome.stdout.cut_text("What now?") else panic("there is a prompt")
@@ -84,12 +85,14 @@ test "leaving keeps the secret" with scenarios {
 }
 
 // Plays a seed's breakfast in color, with the suspect that the second argument counts to as the
-// stranger.
+// stranger. The third counts to the difficulty.
 fn main_with_chosen_stranger() -> u8 {
-  [some(seed), some(at)] = Env.args().map(word => word.to_int())[..] else panic("two numbers")
-  breakfast = Game.deal(seed).evidence
+  [some(seed), some(at), some(kind)] =
+    Env.args().map(word => word.to_int())[..] else panic("three numbers")
+  difficulty = Difficulty.all[kind]
+  breakfast = Game.deal(seed, difficulty).evidence
   var rng = random.new(at)
-  game = Game.with_stranger(:ordinary, breakfast, suspects(breakfast)[at], edit rng)
+  game = Game.with_stranger(difficulty, breakfast, suspects(breakfast)[at], edit rng)
   play(game, Cast.new(seed, :ansi256), seed) catch _ { return 2 }
   0
 }
@@ -97,16 +100,19 @@ fn main_with_chosen_stranger() -> u8 {
 test "until an olive or a name, nothing that's printed depends on who the stranger is"
     with scenarios {
   set_time_limit(120s)
-  seed = each(0..4)
+  (seed, kind) = each((0, 0), (1, 0), (2, 0), (3, 0), (0, 1), (1, 1))
   scenarios.run(main_with_chosen_stranger, autostart: false, () => {
     names = everyone.map(snake => "{Cast.new(seed, :plain).name(snake)}\n").join("")
     input = "look\nnotes\nhelp\nolive\nname Zeus\n{names}{"hint\n".repeat(8)}quit\n"
-    first = run_command("{seed} 0", input: input)
+    first = run_command("{seed} 0 {kind}", input: input)
     expect first.exit_code == 0 and first.stdout.contains("Whoever objects")
-    for at in 1..6 { expect run_command("{seed} {at}", input: input) == first }
+    for at in 1..6 {
+      expect run_command("{seed} {at} {kind}", input: input) == first
+    }
 
     // The strangers really do differ.
-    expect run_command("{seed} 0", input: "name a\n") != run_command("{seed} 1", input: "name a\n")
+    expect run_command("{seed} 0 {kind}", input: "name a\n")
+      != run_command("{seed} 1 {kind}", input: "name a\n")
   })
 }
 
@@ -256,5 +262,43 @@ test "only my first gamble is told" with scenarios {
     expect text.contains(
       "Your olive to Dennis was a gamble. Julian and Lavinia did object, which left Bernard, Edna, Hubert and Ivor, and with 1 olive you couldn't have been sure to tell them apart. The safe ones were Hubert, Julian and Lavinia."
     )
+  })
+}
+
+test "--hard goes with the other options in any order" with scenarios {
+  set_time_limit(120s)
+  with_tool(() => {
+    morning = run_command("--hard --seed 7")
+    expect morning.stdout.starts_with("ONE SNAKE TOO MANY (hard, seed 7)\n")
+    expect run_command("--seed 7 --hard") == morning
+    in_color = run_command("--color --hard --seed 7").stdout
+    expect in_color.contains("(hard, seed 7)") and in_color.contains("\u{1b}[38;5;")
+  })
+}
+
+test "a hard morning counts two olives, and says how to come back" with scenarios {
+  set_time_limit(120s)
+  with_tool(() => {
+    text =
+      run_command("--hard --seed 7", input: "o a\no b\no c\nquit\n").stdout.words().list().join(" ")
+    expect text.contains("You have 2 olives left in the jar.")
+    expect text.contains("help, quit You have 2 olives. What now?")
+    expect text.count("The jar is empty.") == 2 and text.count("There are none left.") == 1
+    expect text.ends_with("To come back, use --hard --seed 7.")
+  })
+}
+
+test "only a hard morning's opening and help say that one first olive is safe" with scenarios {
+  with_tool(() => {
+    (options, times) = each(("--hard --seed 7", 2), ("--seed 7", 0))
+    expect run_command(options, input: "help\n").stdout.count("only one first olive is safe")
+      == times
+  })
+}
+
+test "a hard morning has another breakfast than its seed's ordinary one" with scenarios {
+  with_tool(() => {
+    expect replies("notes\n", flags: "--hard").cut_text("You have").0
+      != replies("notes\n").cut_text("You have").0
   })
 }

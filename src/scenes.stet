@@ -15,7 +15,8 @@ pub fn write_opening(
   difficulty: Difficulty,
   seed: Int,
 ) {
-  page.line("ONE SNAKE TOO MANY (seed {seed})")
+  kind = if difficulty is :hard { "hard, " } else { "" }
+  page.line("ONE SNAKE TOO MANY ({kind}seed {seed})")
   page.gap()
   page.paragraph(
     "Medusa has eleven snakes, and this morning twelve are asking for breakfast. She has counted twice, and she keeps no mirror."
@@ -25,7 +26,7 @@ pub fn write_opening(
     "\"One of them isn't mine,\" she says, very quietly, with her eyes shut for your sake. \"Would you mind?\" You have {difficulty.olive_count} olives left in the jar."
   )
   page.gap()
-  write_rules(edit page)
+  write_rules(edit page, difficulty)
   page.gap()
   write_breakfast(edit page, cast, evidence)
   page.gap()
@@ -37,13 +38,13 @@ pub fn write_breakfast(edit page: Page, cast: Cast, evidence: Evidence) {
   write_quarrel(edit page, cast, evidence)
 }
 
-pub fn write_help(edit page: Page) {
-  write_rules(edit page)
+pub fn write_help(edit page: Page, difficulty: Difficulty) {
+  write_rules(edit page, difficulty)
   page.gap()
   write_commands(edit page)
 }
 
-fn write_rules(edit page: Page) {
+fn write_rules(edit page: Page, difficulty: Difficulty) {
   page.item(
     "* Her own snakes grow in a ring, somewhere under the tangle. Each tastes what its two neighbors swallow, and never lies about a taste, though it may mention only one of the two. A snake's complaint is never about its own mouthful."
   )
@@ -56,6 +57,11 @@ fn write_rules(edit page: Page) {
   page.item(
     "* You can see what each one eats. Faces, manners and grudges tell you nothing, and nor does the order that they're drawn in."
   )
+  if difficulty is :hard {
+    page.item(
+      "* This is a hard morning, and only one first olive is safe. An olive is safe if, whoever objects to it, the olives left after it can surely be spent so that only one snake could be the stranger."
+    )
+  }
 }
 
 fn write_commands(edit page: Page) {
@@ -122,7 +128,8 @@ pub fn mistake_text(cast: Cast, mistake: Mistake) -> Text {
   }
 }
 
-pub fn write_leaving(edit page: Page, seed: Int) {
+pub fn write_leaving(edit page: Page, difficulty: Difficulty, seed: Int) {
+  flag = if difficulty is :hard { "--hard " } else { "" }
   page.gap()
-  page.paragraph("You tiptoe out, and all twelve wave. To come back, use --seed {seed}.")
+  page.paragraph("You tiptoe out, and all twelve wave. To come back, use {flag}--seed {seed}.")
 }
