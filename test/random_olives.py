@@ -9,6 +9,8 @@ import sys
 from concurrent.futures import ThreadPoolExecutor
 
 SEEDS = range(int(sys.argv[1]) if len(sys.argv) > 1 else 400)
+FLAGS = sys.argv[2:]
+OLIVES = 2 if "--hard" in FLAGS else 3
 
 
 def names_in(text):
@@ -17,9 +19,9 @@ def names_in(text):
 
 def play(seed):
     """Returns whether the hints, and whether the ending, tried every ring."""
-    eaters = random.Random(seed).sample("abcdefghijkl", 1 + seed % 3)
+    eaters = random.Random(seed).sample("abcdefghijkl", 1 + seed % OLIVES)
     lines = "".join(f"olive {eater}\n" + "hint\n" * 12 for eater in eaters) + "name a\n"
-    command = [os.environ["PROGRAM"], "--seed", str(seed)]
+    command = [os.environ["PROGRAM"], "--seed", str(seed), *FLAGS]
     output = subprocess.run(command, input=lines, capture_output=True, text=True, check=True).stdout
     hints, ending = " ".join(output.split()).split("HOW IT COULD BE KNOWN")
 

@@ -16,6 +16,10 @@ done
 seed=$(sed -n '1s/.*(seed \([0-9]*\))/\1/p' first)
 "$PROGRAM" --seed "$seed" < /dev/null | cmp - first
 
+"$PROGRAM" --hard < /dev/null > first
+seed=$(sed -n '1s/.*(hard, seed \([0-9]*\))/\1/p' first)
+"$PROGRAM" --hard --seed "$seed" < /dev/null | cmp - first
+
 # A very long line is just another line that isn't understood.
 { head -c 10000000 /dev/zero | tr '\0' s; printf '\r\nname h\r\n'; } | "$PROGRAM" --seed 7 > out
 grep -q 'you are right' out
