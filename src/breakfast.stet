@@ -60,7 +60,14 @@ fn is_worth_serving(breakfast: Evidence, difficulty: Difficulty) -> Bool {
   if in_doubt.size != suspect_count or possible_strangers(breakfast) != in_doubt { return false }
   match difficulty {
     :ordinary => can_settle(breakfast, difficulty.olive_count)
-    :hard => safe_eaters(breakfast, difficulty.olive_count).size == 1
+    :hard => {
+      [only] = safe_eaters(breakfast, difficulty.olive_count)[..] else return false
+      prove every eater: Snake {
+        is_safe(breakfast, eater, difficulty.olive_count) == (eater == only)
+      }
+
+      true
+    }
   }
 }
 

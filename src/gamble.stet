@@ -1,7 +1,7 @@
 // Judges the player's olives. It isn't given the ring, and judges each olive by those before it.
 import ./cast { Cast }
 import ./evidence { Evidence, Olive, Snake }
-import ./ring { could_be_stranger }
+import ./ring { Ring, could_be_stranger, could_say_all }
 import ./safety { bad_answer, can_solve, is_bad_answer, is_safe, is_solvable, safe_eaters }
 import ./search { possible_strangers }
 
@@ -18,8 +18,24 @@ spec fn was_safe(heard: Evidence, at: Size, olive_count: Int) -> Bool {
     and is_safe(heard.before_olive(at), heard.olives[at].eater, olive_count - at)
 }
 
+// The answer is a bad one, and is the real one if that was bad. Both lists are exact.
+spec fn is_true_account(gamble: Gamble, heard: Evidence, olive_count: Int) -> Bool {
+  olive = heard.olives.get(gamble.at) else return false
+  known = heard.before_olive(gamble.at)
+  olives = olive_count - gamble.at
+  gamble.answer.eater == olive.eater
+    and is_bad_answer(known, gamble.answer, olives - 1)
+    and (gamble.answer == olive or not is_bad_answer(known, olive, olives - 1))
+    and every snake: Snake { gamble.safe.has(snake) == is_safe(known, snake, olives) }
+    and any later: Evidence {
+      later.is_after(known, gamble.answer)
+        and every snake: Snake { gamble.left.has(snake) == could_be_stranger(later, snake) }
+    }
+}
+
 fn first_gamble(heard: Evidence, olive_count: Size) -> Gamble? {
   proved require heard.olives.size <= olive_count and heard.has_no_second_helping()
+  proved require any ring: Ring { could_say_all(ring, heard) }
 
   claim if result is some(gamble) {
     gamble.at < heard.olives.size
@@ -28,6 +44,8 @@ fn first_gamble(heard: Evidence, olive_count: Size) -> Gamble? {
   } else {
     every at in 0..heard.olives.size { was_safe(heard, at, olive_count) }
   }
+
+  claim if result is some(gamble) { is_true_account(gamble, heard, olive_count) }
 
   for at, olive in heard.olives {
     invariant every done in 0..at { was_safe(heard, done, olive_count) }
@@ -46,6 +64,7 @@ fn first_gamble(heard: Evidence, olive_count: Size) -> Gamble? {
 // The ending's paragraph on the player's olives.
 pub fn gamble_text(cast: Cast, heard: Evidence, olive_count: Size) -> Text {
   proved require heard.olives.size <= olive_count and heard.has_no_second_helping()
+  proved require any ring: Ring { could_say_all(ring, heard) }
 
   gamble = first_gamble(heard, olive_count) else return "None of your olives was a gamble."
   olive = heard.olives[gamble.at]

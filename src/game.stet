@@ -4,7 +4,7 @@ import random { Rng }
 import ./breakfast { Difficulty, is_fair, serve }
 import ./evidence { Evidence, Olive, Snake, everyone }
 import ./reasoning { suspects }
-import ./ring { Ring, could_answer, is_honest }
+import ./ring { Ring, could_answer, could_say_all, is_honest }
 import ./safety { best_eater, can_solve, is_safe, is_settled, is_solvable }
 import ./search { ring_without }
 
@@ -20,6 +20,7 @@ pub unique type Game {
   // No real snake has ever lied, at breakfast or about an olive.
   claim is_honest(@ring, @evidence)
   claim @evidence.olives.size <= @difficulty.olive_count and @evidence.has_no_second_helping()
+  claim could_say_all(@ring, @evidence)
   // Nobody has objected to the stranger's olive, not even the stranger.
   claim every olive in @evidence.olives {
     if olive.eater == @ring.stranger() { olive.objectors.is_empty() }
@@ -38,6 +39,7 @@ pub type Ending {
 }
   claim is_honest(@ring, @evidence) and is_honest(@ring, @solution)
   claim @evidence.olives.size <= @difficulty.olive_count and @evidence.has_no_second_helping()
+  claim could_say_all(@ring, @evidence)
   claim @solution.reports == @evidence.reports and @solution.olives.size <= @difficulty.olive_count
   claim is_settled(@solution)
   claim adds_no_luck(@solution, @evidence, @difficulty)

@@ -121,12 +121,18 @@ pub spec fn could_answer(ring: Ring, olive: Olive) -> Bool {
     and not olive.objectors.has(olive.eater)
 }
 
+// A game with this ring could have gone just so.
+pub spec fn could_say_all(ring: Ring, evidence: Evidence) -> Bool {
+  is_honest(ring, evidence) and every olive in evidence.olives { could_answer(ring, olive) }
+}
+
 // Who objects when `eater` swallows an olive. They're listed by number, so that their order
 // doesn't tell a bluff from a real complaint.
 pub fn Ring.hear_olive(self, eater: Snake, stranger_bluffs: Bool) -> Olive {
   claim result.eater == eater and could_answer(self, result)
   claim if eater == @stranger() { result.objectors.is_empty() }
   claim result.objectors.size <= 3
+  claim result.objectors.has(@stranger()) == (stranger_bluffs and eater != @stranger())
 
   is_bluffing = stranger_bluffs and eater != @stranger()
   objectors =

@@ -1,5 +1,7 @@
 // Tells a safe olive from a gamble, by trying it in every ring that fits. It sees only the
 // evidence, so a player could tell as well.
+part safety_proof
+
 import ./evidence { Evidence, Olive, Snake, everyone }
 import ./ring { Ring, could_answer, could_be_stranger, is_honest }
 import ./search { are_all_that_fit, explains_olive, possible_strangers, rings_that_fit }
@@ -41,12 +43,15 @@ pub spec fn is_safe(evidence: Evidence, eater: Snake, olives: Int) -> Bool {
   }
 }
 
+spec fn could_hear(evidence: Evidence, olive: Olive) -> Bool {
+  any ring: Ring { is_honest(ring, evidence) and could_answer(ring, olive) }
+}
+
 // The player could hear this next, and it would leave too much for the olives after it.
 pub spec fn is_bad_answer(evidence: Evidence, olive: Olive, olives_after: Int) -> Bool {
-  any ring: Ring { is_honest(ring, evidence) and could_answer(ring, olive) }
-    and any later: Evidence {
-      later.is_after(evidence, olive) and not is_solvable(later, olives_after)
-    }
+  could_hear(evidence, olive) and any later: Evidence {
+    later.is_after(evidence, olive) and not is_solvable(later, olives_after)
+  }
 }
 
 // Everyone who could safely get the next of these olives.
@@ -126,7 +131,14 @@ fn bad_answer_in(rings: [Ring], evidence: Evidence, eater: Snake, olives_after: 
     olive.eater == eater and is_bad_answer(evidence, olive, olives_after)
   }
 
-  for olive in possible_answers(rings, eater) {
+  answers = possible_answers(rings, eater)
+  prove every olive: Olive {
+    answers.has(olive) == (olive.eater == eater and could_hear(evidence, olive))
+  }
+
+  for at, olive in answers {
+    invariant every done in answers[..at] { not is_bad_answer(evidence, done, olives_after) }
+
     remaining = rings.filter(ring => explains_olive(ring, olive))
     if not is_solvable_in(remaining, evidence.with_olive(olive), olives_after) { return olive }
   }
@@ -136,8 +148,21 @@ fn bad_answer_in(rings: [Ring], evidence: Evidence, eater: Snake, olives_after: 
 
 // What these rings could answer to an olive. Answers with no bluff in them come first.
 fn possible_answers(rings: [Ring], eater: Snake) -> List<Olive> {
-  var answers = List<Olive>()
-  for ring in rings { answers.push_unique(ring.hear_olive(eater, false)) }
-  for ring in rings { answers.push_unique(ring.hear_olive(eater, true)) }
-  answers
+  claim every olive: Olive {
+    result.has(olive) == (olive.eater == eater and any ring in rings { could_answer(ring, olive) })
+  }
+
+  honest = rings.map(ring => ring.hear_olive(eater, false))
+  bluffed = rings.map(ring => ring.hear_olive(eater, true))
+  prove every olive: Olive {
+    every at, ring in rings {
+      if olive.eater == eater and could_answer(ring, olive) {
+        olive == honest[at] or olive == bluffed[at]
+      }
+    }
+  } by {
+    answer_is_heard(ring, olive)
+  }
+
+  Set.of(honest + bluffed).keys()
 }

@@ -80,11 +80,25 @@ fn add_rings(edit rings: List<Ring>, evidence: Evidence, stranger: Snake, chain:
 
   if chain.size == ring_size {
     ring = Ring.of(chain + [stranger]) else panic("the chain has each member once")
+    prove every other: Ring {
+      if other.stranger() == stranger and is_honest(other, evidence) and runs_along(other, chain) {
+        is_honest(ring, evidence) and are_alike(other, ring)
+      }
+    } by {
+      turning_keeps_honesty(other, ring, evidence, chain)
+    }
+
     if explains(ring, evidence) { rings.push(ring) }
     return
   }
 
-  for next in everyone {
+  for at, next in everyone {
+    invariant every ring: Ring {
+      if ring.stranger() == stranger and is_honest(ring, evidence) and runs_along(ring, chain) {
+        has_alike(rings, ring) or not everyone[..at].has(ring.walk(chain[0], chain.size))
+      }
+    }
+
     if next != stranger and can_extend(evidence, chain, next) {
       add_rings(edit rings, evidence, stranger, chain + [next])
     }

@@ -47,7 +47,7 @@ proof fn turning_keeps_honesty(ring: Ring, turned: Ring, evidence: Evidence, cha
   require is_honest(ring, evidence), runs_along(ring, chain)
   require turned.members() == chain, turned.stranger() == ring.stranger()
 
-  claim is_honest(turned, evidence)
+  claim is_honest(turned, evidence) and are_alike(ring, turned)
 
   prove every snake: Snake {
     if snake != ring.stranger() {
