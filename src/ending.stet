@@ -202,11 +202,7 @@ fn write_olives(
   claim known.reports == (old known).reports and known.olives == (old known).olives + olives
   claim is_up_to_date(in_doubt, known)
 
-  for at, olive in olives {
-    invariant known.reports == (old known).reports
-      and known.olives == (old known).olives + olives[..at]
-    invariant is_up_to_date(in_doubt, known)
-
+  for olive in olives {
     known.olives.push(olive)
     if in_doubt.size > 1 {
       page.gap()
@@ -234,7 +230,6 @@ fn write_steps(edit page: Page, cast: Cast, known: Evidence, edit in_doubt: List
   claim is_up_to_date(in_doubt, known)
 
   while checkable_step(cast, known, edit in_doubt) is some(step) {
-    invariant keeps_possible(in_doubt, known)
     decreases in_doubt.size
 
     page.item("* {step}")

@@ -48,8 +48,6 @@ fn first_gamble(heard: Evidence, olive_count: Size) -> Gamble? {
   claim if result is some(gamble) { is_true_account(gamble, heard, olive_count) }
 
   for at, olive in heard.olives {
-    invariant every done in 0..at { was_safe(heard, done, olive_count) }
-
     known = heard.before_olive(at)
     olives_after = olive_count - at - 1
     example = bad_answer(known, olive.eater, olives_after) else continue

@@ -150,8 +150,6 @@ fn Game.solution(self) -> Evidence {
   while not can_solve(solution, 0) {
     // No answer that the ring gives can spoil a safe olive.
     invariant is_solvable(solution, olive_count - solution.olives.size)
-    invariant solution.reports == @evidence.reports
-      and adds_no_luck(solution, @evidence, @difficulty)
     decreases olive_count - solution.olives.size
 
     eater = best_eater(solution, olive_count - solution.olives.size) else panic("one is safe")

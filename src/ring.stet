@@ -153,7 +153,7 @@ proof fn objectors_make_an_answer(ring: Ring, eater: Snake, is_bluffing: Bool, o
   claim if eater == ring.stranger() { objectors.is_empty() }
 
   if objectors.size > 0 {
-    prove objectors.has(objectors[0])
+    prove objectors.has(objectors[0])  // Somebody objected.
 
     // So the eater isn't the stranger, whose olive nobody tastes or bluffs about.
     nobody_tastes_the_stranger(ring, objectors[0])

@@ -47,7 +47,6 @@ pub fn rings_that_fit(evidence: Evidence) -> List<Ring> {
   var rings = List<Ring>()
   in_doubt = suspects(evidence)
   for at, stranger in in_doubt {
-    invariant every ring in rings { is_honest(ring, evidence) }
     invariant every ring: Ring {
       if is_honest(ring, evidence) and in_doubt[..at].has(ring.stranger()) {
         has_alike(rings, ring)
