@@ -13,12 +13,14 @@ None.
 6. I never lose an olive or the game to a line that wasn't understood.
 7. The same seed, the same kind of morning and the same commands give the same morning.
 8. When Medusa has no step left, she has cleared every snake that can't be the stranger on what I've
-   heard, and no other.
+   heard, unless I've crossed it off, and no other. Those who she says are left are exactly those who
+   could be the stranger, whatever I've crossed off.
 9. Whenever the game says that I had heard enough, it has shown me how, from what I really heard.
 10. On a hard morning, exactly one first olive is safe. README.md says what a safe olive is.
 11. The game never calls a safe olive a gamble, or a gamble safe, and it judges only by what I had
     heard when I gave it.
 12. Medusa says that no olive is safe only when none is.
+13. Crossing off never costs an olive or my guess, and never changes who objects or the ending.
 
 ## Other rules that a player would notice
 - The answer is the stranger. Reasoning may leave some of the ring's order open, and the ending shows it.
@@ -33,6 +35,12 @@ None.
   accuses.
 - Hints are free, and use only what the player has heard. She suggests a safe olive whenever there is
   one, for a snake that's still in doubt where possible.
+- A cross is the player's opinion, and the game never says whether it's right. A crossed-off snake can
+  still be fed or named, and Medusa may list it among those who are left, or suggest its olive.
+- Medusa has only told of the snakes that a step called attached. If a cross kept one out of that
+  step and is rubbed out, it gets a step of its own, on all that has been heard by then. The reason
+  may be one that she gave for another snake.
+- How to clear a snake opens her first step, even if she has said who's left before that.
 - The plainest steps come first, and then the shortest chain: who has to lie beside whom, who has no
   side left, or a ring that would close too soon. Each sentence follows from `notes` and the step's
   earlier sentences. With no chain of at most 16 links, Medusa says that she has tried every ring,
