@@ -3,19 +3,31 @@
 import ./cast { Cast }
 import ./evidence { Snake, everyone }
 
-pub type Command = olive(Snake) | name(Snake) | notes | look | hint | help | quit
+pub type Command =
+  | olive(Snake)
+  | name(Snake)
+  | cross(List<Snake>)
+  | uncross(List<Snake>)
+  | notes
+  | look
+  | hint
+  | help
+  | quit
 
 pub type Mistake =
   | blank
   | not_a_command
   | olive_for_nobody
   | name_of_nobody
+  | cross_for_nobody
+  | uncross_for_nobody
   | no_such_snake
   | only_a_name(Snake)
 
 pub fn parse(line: Str, cast: Cast) -> Command {
   lowered = line.trim().trim_chars(ascii_set(".!")).lower_ascii()
-  match lowered.words().list() {
+  words = lowered.words().list()
+  match words {
     [] => fail Mistake.blank
     ["notes"] => :notes
     ["look" | "quarrel"] => :look
@@ -32,9 +44,17 @@ pub fn parse(line: Str, cast: Cast) -> Command {
       | ["give", "an", "olive", "to", who] =>
         :olive(find(who, cast) else fail Mistake.no_such_snake)
     ["name" | "accuse", who] => :name(find(who, cast) else fail Mistake.no_such_snake)
+    ["cross" | "x"] => fail Mistake.cross_for_nobody
+    ["uncross"] => fail Mistake.uncross_for_nobody
+    ["cross" | "x", ..] => :cross(find_all(words[1..], cast))
+    ["uncross", ..] => :uncross(find_all(words[1..], cast))
     [who] => fail Mistake.only_a_name(find(who, cast) else fail Mistake.not_a_command)
     else => fail Mistake.not_a_command
   }
+}
+
+fn find_all(words: [Str], cast: Cast) -> List<Snake> {
+  words.map(word => find(word, cast) else fail Mistake.no_such_snake)
 }
 
 // An initial will do, since no two share one. A longer start of a name may be a plain word, as in

@@ -30,6 +30,19 @@ test "a line that isn't clear is refused" {
   expect read(each("name a snake", "olive a b", "give a olive", "n b", "é")) fails :not_a_command
 }
 
+test "snakes are crossed and uncrossed by whole names or initials" {
+  expect read(each("cross Beryl a", " X  b AUDREY. ")) == :cross([1, 0])
+  expect read("uncross b Audrey b") == :uncross([1, 0, 1])
+}
+
+test "crossing takes at least one snake, and nothing but snakes" {
+  expect read(each("cross", "x")) fails :cross_for_nobody
+  expect read("uncross") fails :uncross_for_nobody
+  verb = each("cross", "x", "uncross")
+  words = each("Zeus", "a Zeus", "Zeus a", "a Ber", "a, b", "a and b", "ab", "olive a", "name a")
+  expect read("{verb} {words}") fails :no_such_snake
+}
+
 // Every way to spend an olive or the guess.
 const spendings: List<Text> = [
   "olive WHO",

@@ -4,6 +4,7 @@ import io
 import terminal
 import ./cast { Cast }
 import ./command
+import ./crosses { Crosses }
 import ./ending { write_ending }
 import ./evidence { Snake }
 import ./game { Game }
@@ -72,7 +73,8 @@ fn play(take game: Game, cast: Cast, seed: Int) uses Console, Stdin, files.read 
     last command.parse returned :quit or last io.Reader.read_line returned none
   }
 
-  var hints = Hints.new(), input = io.stdin(), page = opening(game, cast, seed)
+  var hints = Hints.new(), crosses = Crosses.new()
+  var input = io.stdin(), page = opening(game, cast, seed)
   loop {
     invariant keeps_possible(hints.in_doubt, game.evidence)
 
@@ -94,7 +96,15 @@ fn play(take game: Game, cast: Cast, seed: Int) uses Console, Stdin, files.read 
         write_ending(edit page, cast, game.name(snake))
         return print(page, cast)
       }
-      :notes => scenes.write_notes(edit page, cast, game.evidence)
+      :cross(snakes) => {
+        crosses.add(snakes)
+        page.paragraph(scenes.crosses_text(cast, crosses))
+      }
+      :uncross(snakes) => {
+        crosses.rub_out(snakes)
+        page.paragraph(scenes.crosses_text(cast, crosses))
+      }
+      :notes => scenes.write_notes(edit page, cast, game.evidence, crosses)
       :look => scenes.write_breakfast(edit page, cast, game.evidence)
       :hint => hints.write_next(edit page, cast, game.evidence, game.difficulty)
       :help => scenes.write_help(edit page, game.difficulty)

@@ -302,3 +302,85 @@ test "a hard morning has another breakfast than its seed's ordinary one" with sc
       != replies("notes\n").cut_text("You have").0
   })
 }
+
+// Types these lines, and returns the answer to each as it's printed, without the prompts.
+fn printed_answers(lines: [Str], options: Str = "--hard --seed 7") -> List<Text> {
+  outcome = run_command(options, input: "{lines.join("\n")}\n")
+  expect outcome.exit_code == 0 and outcome.stdout.lines().all(line => line.size < 80)
+  outcome.stdout.lines()
+    .split_where(
+      line => line.ends_with("What now?") or line.starts_with("The jar is empty.")
+    )[1..=lines.size]
+    .map(rows => "{rows.join("\n").trim()}")
+}
+
+// The same, with each answer as one line.
+fn answers(lines: [Str], options: Str = "--hard --seed 7") -> List<Text> {
+  printed_answers(lines, options).map(answer => answer.words().list().join(" "))
+}
+
+test "crosses are listed in order, show in the notes, and can be rubbed out" with scenarios {
+  with_tool(() => {
+    said =
+      printed_answers(["notes", "cross Hilda e G", "notes", "x e e", "uncross e g h k", "notes"])
+    expect said[1] == "Crossed off: Ernest, Gordon and Hilda." and said[3] == said[1]
+    expect said[2].lines().filter(row => row.starts_with("x")) == [
+      "x figs     Gordon    cheese and ?",
+      "x fish     Ernest    honey and ?",
+      "x honey    Hilda     fish and ?",
+    ]
+    expect said[2].replace("\nx", "\n ") == said[0]
+    expect said[4] == "Nobody is crossed off." and said[5] == said[0]
+  })
+}
+
+test "a line with no snake, or with a word that isn't one, changes no cross" with scenarios {
+  with_tool(() => {
+    said = answers([
+      "notes", "cross e Perseus", "notes", "cross", "uncross", "x g", "uncross g Perseus", "x a",
+    ])
+    expect said[1]
+      == "Nobody answers to that. They are Audrey, Beryl, Cynthia, Doris, Ernest, Felix, Gordon, Hilda, Ivor, Julian, Kitty and Lois."
+    expect said[2] == said[0]
+    expect said[3] == `Say which, as in "cross Audrey".`
+    expect said[4] == `Say which, as in "uncross Audrey".`
+    expect said[6] == said[1] and said[7] == "Crossed off: Audrey and Gordon."
+    expect answers(["x"], "--seed 9") == [`Say which, as in "cross Agnes".`]
+  })
+}
+
+test "crosses are free, even with the jar empty" with scenarios {
+  with_tool(() => {
+    text = replies("cross Hilda e G\no a\no b\nuncross e g\nx a\n", flags: "--hard")
+    expect text.starts_with("Crossed off: Ernest, Gordon and Hilda. You have 2 olives.")
+    expect text.contains("Crossed off: Hilda. The jar is empty.")
+    expect text.contains("Crossed off: Audrey and Hilda. The jar is empty.")
+  })
+}
+
+const cross_everyone: Str = "x a b c d e f g h i j k l"
+
+test "crosses change neither who objects nor the ending" with scenarios {
+  set_time_limit(120s)
+  with_tool(() => {
+    options = each("--seed 7", "--hard --seed 7")
+    expect printed_answers([cross_everyone, "uncross b", "o l", "o a", "name h"], options)[2..]
+      == printed_answers(["o l", "o a", "name h"], options)
+  })
+}
+
+test "crosses are gone when I come back" with scenarios {
+  set_time_limit(120s)
+  with_tool(() => {
+    said = answers(["notes", "x e g h i k c", "quit"])
+    expect said[2].ends_with("To come back, use --hard --seed 7.")
+    expect answers(["notes"]) == said[..1]
+  })
+}
+
+test "the opening and the help have a line for crossing off" with scenarios {
+  with_tool(() => {
+    lines = run_command("--seed 7", input: "help\n").stdout.lines()
+    expect lines.count(line => line.starts_with("  cross ") and line.contains("uncross")) == 2
+  })
+}

@@ -2,6 +2,7 @@
 import ./breakfast { Difficulty }
 import ./cast { Cast }
 import ./command { Mistake }
+import ./crosses { Crosses }
 import ./evidence { Evidence, Food, Olive, Snake, Tastes, everyone }
 import ./game { Refusal }
 import ./heads { write_heads }
@@ -67,6 +68,7 @@ fn write_rules(edit page: Page, difficulty: Difficulty) {
 fn write_commands(edit page: Page) {
   page.line("  olive NAME   give that snake an olive (its initial will do)")
   page.line("  name NAME    name the stranger; you get one try")
+  page.line("  cross NAMES  cross snakes off (or x); uncross NAMES rubs their crosses out")
   page.line("  notes        who ate what, and who tastes what, in a table")
   page.line("  look         see the heads and the quarrel again")
   page.line("  hint         have Medusa take one step of the reasoning")
@@ -74,12 +76,13 @@ fn write_commands(edit page: Page) {
 }
 
 // The snakes are grouped by dish, since the question is always who could be behind a taste.
-pub fn write_notes(edit page: Page, cast: Cast, evidence: Evidence) {
+pub fn write_notes(edit page: Page, cast: Cast, evidence: Evidence, crosses: Crosses) {
   page.line("  ATE      SNAKE     SAYS IT TASTES")
   for food in Food.all {
     for snake in evidence.eaters(food) {
+      mark = if crosses.snakes.has(snake) { "x" } else { " " }
       page.line(
-        "  {food.name.pad_end(9)}{cast.name(snake).pad_end(10)}{tastes_note(evidence.tastes(snake))}"
+        "{mark} {food.name.pad_end(9)}{cast.name(snake).pad_end(10)}{tastes_note(evidence.tastes(snake))}"
       )
     }
   }
@@ -97,6 +100,11 @@ fn tastes_note(tastes: Tastes) -> Text {
 
 fn olive_note(cast: Cast, olive: Olive) -> Text {
   "{cast.name(olive.eater)} had an olive, and {cast.list(olive.objectors)} objected."
+}
+
+pub fn crosses_text(cast: Cast, crosses: Crosses) -> Text {
+  if crosses.snakes.is_empty() { return "Nobody is crossed off." }
+  "Crossed off: {cast.list(crosses.snakes)}."
 }
 
 pub fn prompt(olives_left: Size) -> Text {
@@ -120,6 +128,8 @@ pub fn mistake_text(cast: Cast, mistake: Mistake) -> Text {
       "You can say: olive NAME, name NAME, notes, look, hint, help or quit."
     :olive_for_nobody => "Twelve mouths open. Say whose, as in \"olive {example}\"."
     :name_of_nobody => "Say which, as in \"name {example}\"."
+    :cross_for_nobody => "Say which, as in \"cross {example}\"."
+    :uncross_for_nobody => "Say which, as in \"uncross {example}\"."
     :no_such_snake => "Nobody answers to that. They are {cast.list(everyone)}."
     :only_a_name(snake) => {
       name = cast.name(snake)
