@@ -2,12 +2,15 @@
 // does.
 import ./breakfast { Difficulty }
 import ./cast { Cast }
+import ./crosses { Crosses }
 import ./evidence { Evidence, Snake, everyone }
 import ./explanation { method, next_step }
 import ./page { Page }
 import ./ring { could_be_stranger, keeps_possible }
 import ./safety { best_eater }
+import ./search { possible_strangers }
 
+// A snake is in doubt until Medusa herself has cleared it, since a cross may be rubbed out.
 pub type Hints { pub readonly in_doubt: List<Snake> }
 
 pub fn Hints.new() -> Hints { Hints { in_doubt: copy everyone[..] } }
@@ -18,6 +21,7 @@ pub fn Hints.write_next(
   cast: Cast,
   evidence: Evidence,
   difficulty: Difficulty,
+  crosses: Crosses,
 ) {
   proved require keeps_possible(@in_doubt, evidence)
   proved require evidence.olives.size <= difficulty.olive_count
@@ -25,10 +29,20 @@ pub fn Hints.write_next(
   claim keeps_possible(@in_doubt, evidence)
 
   olives_left = difficulty.olive_count - evidence.olives.size
+
+  // A cross may be wrong, so it has no say in who's left.
+  thought = @take_step(cast, evidence, crosses)
+    else advice(cast, evidence, possible_strangers(evidence), olives_left)
+  page.paragraph("Medusa whispers: \"{thought}\"")
+}
+
+// Clears one or more of the snakes in doubt that have no cross, and says why.
+fn Hints.take_step(edit self, cast: Cast, evidence: Evidence, crosses: Crosses) -> Text? {
   preface = if @in_doubt.size == everyone.size { "{method} " } else { "" }
-  thought = next_step(cast, evidence, edit @in_doubt, "I have")
-    else advice(cast, evidence, @in_doubt, olives_left)
-  page.paragraph("Medusa whispers: \"{preface}{thought}\"")
+  var uncrossed = @in_doubt.filter(snake => not crosses.snakes.has(snake))
+  step = try next_step(cast, evidence, edit uncrossed, "I have")
+  @in_doubt.retain(snake => crosses.snakes.has(snake) or uncrossed.has(snake))
+  "{preface}{step}"
 }
 
 fn advice(cast: Cast, evidence: Evidence, in_doubt: [Snake], olives_left: Size) -> Text {

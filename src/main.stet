@@ -106,7 +106,7 @@ fn play(take game: Game, cast: Cast, seed: Int) uses Console, Stdin, files.read 
       }
       :notes => scenes.write_notes(edit page, cast, game.evidence, crosses)
       :look => scenes.write_breakfast(edit page, cast, game.evidence)
-      :hint => hints.write_next(edit page, cast, game.evidence, game.difficulty)
+      :hint => hints.write_next(edit page, cast, game.evidence, game.difficulty, crosses)
       :help => scenes.write_help(edit page, game.difficulty)
       :quit => break
     }

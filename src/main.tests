@@ -3,6 +3,7 @@ import random
 import server/scenarios { becomes_true, run_command, start_command }
 import ./breakfast { Difficulty }
 import ./evidence { everyone }
+import ./explanation { method }
 import ./reasoning { suspects }
 
 fn with_tool(scene: fn()) { scenarios.run(main, autostart: false, scene) }
@@ -382,5 +383,64 @@ test "the opening and the help have a line for crossing off" with scenarios {
   with_tool(() => {
     lines = run_command("--seed 7", input: "help\n").stdout.lines()
     expect lines.count(line => line.starts_with("  cross ") and line.contains("uncross")) == 2
+  })
+}
+
+fn whisper(thought: Str) -> Text { "Medusa whispers: \"{thought}\"" }
+
+const give_lois: Str = "That leaves Audrey, Beryl, Doris, Felix, Julian and Lois. Give Lois an olive. Whoever objects, we'll have enough to finish."
+
+test "Medusa takes up from where my crosses have got to" with scenarios {
+  with_tool(() => {
+    said = answers(["x e g h i k", "hint", "hint"])
+    expect said[1] == whisper(
+      "{method} Cynthia is attached, or Audrey, Ernest and Felix would all be tasting honey from Hilda, who has only two sides."
+    )
+    expect said[2] == whisper(give_lois)
+  })
+}
+
+test "rubbing out a cross brings back a step that she skipped, but not one that she gave"
+    with scenarios {
+  with_tool(() => {
+    said = answers(["hint", "x e g h i k c", "hint", "uncross e g", "hint", "hint"])
+    expect said[0] == whisper("{method} Ernest is attached, or Hilda couldn't be tasting fish.")
+    expect said[2] == whisper(give_lois)
+    expect said[4] == whisper("Gordon is attached, or Cynthia couldn't be tasting figs.")
+    expect said[5] == whisper(give_lois)
+  })
+}
+
+test "a step that clears several says attached only of those with no cross" with scenarios {
+  with_tool(() => {
+    said = answers(["x e g h i k c", "olive Lois", "x d l", "hint", "uncross d l", "hint"])
+    reason =
+      "Lois can't have three neighbors, so Beryl, Felix or Julian was bluffing about that olive."
+    expect said[3] == whisper("{method} Audrey is attached: {reason}")
+    expect said[5] == whisper("Doris and Lois are attached: {reason}")
+  })
+}
+
+test "wrong crosses don't change who's left, and how to clear a snake waits for her first step"
+    with scenarios {
+  with_tool(() => {
+    said = answers([cross_everyone, "hint", "uncross g", "hint"])
+    expect said[1] == whisper(give_lois)
+    expect said[3] == whisper("{method} Gordon is attached, or Cynthia couldn't be tasting figs.")
+  })
+}
+
+test "with all that she could clear crossed off, she says at once that I'll have to guess"
+    with scenarios {
+  set_time_limit(120s)
+  with_tool(() => {
+    said = answers(
+      ["o Audrey", "o Dennis", "o Kitty", "x a b c d f g i j k l", "hint", "name Edna"],
+      "--seed 104",
+    )
+    expect said[4] == whisper(
+      "That leaves Edna and Hubert. I can't get any further. It could be any of them, so you'll have to guess."
+    )
+    expect said[5] == answers(["o Audrey", "o Dennis", "o Kitty", "name Edna"], "--seed 104")[3]
   })
 }
