@@ -23,3 +23,7 @@ seed=$(sed -n '1s/.*(hard, seed \([0-9]*\))/\1/p' first)
 # A very long line is just another line that isn't understood.
 { head -c 10000000 /dev/zero | tr '\0' s; printf '\r\nname h\r\n'; } | "$PROGRAM" --seed 7 > out
 grep -q 'you are right' out
+
+# There's no limit to how many times a line may name a snake to cross off.
+{ printf 'x'; yes ' l a' | head -n 500000 | tr -d '\n'; echo; } | "$PROGRAM" --seed 7 > out
+grep -q '^Crossed off: Audrey and Lois\.$' out
