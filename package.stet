@@ -6,3 +6,5 @@ limits src/main.stet
   // The seed is no secret from the code that prints, so that code mustn't deal a game of its own.
   only src/main may use src/game.stet
   only src/game may use src/breakfast.serve
+  // A cross may be wrong, so it mustn't reach the game, the reasoning or the ending.
+  only src/main, src/hints, src/scenes may use src/crosses.stet

@@ -9,12 +9,20 @@ import ./reasoning {
   Reason, dependents, has_only_suspects, keeps_suspects, obstacle, reason_applies, reason_to_clear,
   suspects,
 }
-import ./ring { Ring, has_only_possible, is_honest, keeps_possible }
+import ./ring { Ring, has_only_possible, is_honest }
 import ./search { impossible_among }
 
 pub const method: Str = "To clear a snake, suppose that it's the stranger. Then the other eleven are all telling the truth, and none of them tastes its dish."
 
 data Step { cleared: List<Snake>, reason: Reason }
+
+// Whichever ring is the true one, its stranger stays in doubt. It may not have been on the list to
+// begin with, if the player crossed it off.
+spec fn spares_the_stranger(before: [Snake], after: [Snake], evidence: Evidence) -> Bool {
+  every ring: Ring {
+    if is_honest(ring, evidence) and before.has(ring.stranger()) { after.has(ring.stranger()) }
+  }
+}
 
 // Clears one or more of the snakes in doubt, and says why. Returns none if any of them could be the
 // stranger. Medusa is "I" in a hint, and is named in the ending, so `medusa_has` is "I have" or
@@ -25,8 +33,10 @@ pub fn next_step(
   edit in_doubt: List<Snake>,
   medusa_has: Str,
 ) -> Text? {
-  claim if keeps_possible(old in_doubt, evidence) { keeps_possible(in_doubt, evidence) }
+  claim spares_the_stranger(old in_doubt, in_doubt, evidence)
+  claim every snake in in_doubt { (old in_doubt).has(snake) }
   claim (result is none) == has_only_possible(old in_doubt, evidence)
+  claim (result is none) == every snake in old in_doubt { in_doubt.has(snake) }
   claim if result is none { in_doubt == old in_doubt } else { in_doubt.size < (old in_doubt).size }
 
   if checkable_step(cast, evidence, edit in_doubt) is some(step) { return step }
@@ -38,7 +48,7 @@ pub fn next_step(
 
 // Takes the plainest step that the player can check, if there is one.
 pub fn checkable_step(cast: Cast, evidence: Evidence, edit in_doubt: List<Snake>) -> Text? {
-  claim if keeps_possible(old in_doubt, evidence) { keeps_possible(in_doubt, evidence) }
+  claim spares_the_stranger(old in_doubt, in_doubt, evidence)
   claim if result is none {
     in_doubt == old in_doubt and has_only_suspects(in_doubt, evidence)
   } else {
@@ -59,13 +69,7 @@ fn attached(cast: Cast, cleared: [Snake]) -> Text {
 
 // Takes a step that needs only a sentence or two, if there is one.
 fn plain_step(cast: Cast, evidence: Evidence, edit in_doubt: List<Snake>) -> Text? {
-  // Whichever ring is the true one, its stranger stays in doubt.
-  claim every ring: Ring {
-    if is_honest(ring, evidence) and (old in_doubt).has(ring.stranger()) {
-      in_doubt.has(ring.stranger())
-    }
-  }
-
+  claim spares_the_stranger(old in_doubt, in_doubt, evidence)
   claim if keeps_suspects(old in_doubt, evidence) { keeps_suspects(in_doubt, evidence) }
   claim every snake in in_doubt { (old in_doubt).has(snake) }
   claim (result is none) == has_only_suspects(old in_doubt, evidence)

@@ -27,6 +27,7 @@ pub fn Hints.write_next(
   proved require evidence.olives.size <= difficulty.olive_count
 
   claim keeps_possible(@in_doubt, evidence)
+  claim before advice(_, _, _, _) { Hints.take_step returned none }
 
   olives_left = difficulty.olive_count - evidence.olives.size
 
@@ -38,6 +39,20 @@ pub fn Hints.write_next(
 
 // Clears one or more of the snakes in doubt that have no cross, and says why.
 fn Hints.take_step(edit self, cast: Cast, evidence: Evidence, crosses: Crosses) -> Text? {
+  // No cross, right or wrong, leads her to clear a snake that could be the stranger.
+  claim if keeps_possible(old @in_doubt, evidence) { keeps_possible(@in_doubt, evidence) }
+
+  // A crossed-off snake's step is saved for later, and nobody is cleared twice.
+  claim every snake in crosses.snakes { @in_doubt.has(snake) == (old @in_doubt).has(snake) }
+  claim every snake in @in_doubt { (old @in_doubt).has(snake) }
+
+  // She has a step just when some snake with no cross can still be cleared, and it clears one.
+  claim (result is none) == every snake in old @in_doubt {
+    crosses.snakes.has(snake) or could_be_stranger(evidence, snake)
+  }
+
+  claim (result is none) == every snake in old @in_doubt { @in_doubt.has(snake) }
+
   preface = if @in_doubt.size == everyone.size { "{method} " } else { "" }
   var uncrossed = @in_doubt.filter(snake => not crosses.snakes.has(snake))
   step = try next_step(cast, evidence, edit uncrossed, "I have")
