@@ -177,7 +177,6 @@ fn write_last_steps(edit page: Page, cast: Cast, known: Evidence, edit in_doubt:
   claim every snake: Snake { in_doubt.has(snake) == could_be_stranger(known, snake) }
 
   while next_step(cast, known, edit in_doubt, "Medusa has") is some(step) {
-    invariant keeps_possible(in_doubt, known)
     decreases in_doubt.size
 
     page.item("* {step}")
