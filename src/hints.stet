@@ -8,7 +8,7 @@ import ./explanation { method, next_step }
 import ./page { Page }
 import ./ring { could_be_stranger, keeps_possible }
 import ./safety { best_eater }
-import ./search { possible_strangers }
+import ./search { ring_without }
 
 // A snake is in doubt until Medusa herself has cleared it, since a cross may be rubbed out.
 pub type Hints { pub readonly in_doubt: List<Snake> }
@@ -30,10 +30,8 @@ pub fn Hints.write_next(
   claim before advice(_, _, _, _) { Hints.take_step returned none }
 
   olives_left = difficulty.olive_count - evidence.olives.size
-
-  // A cross may be wrong, so it has no say in who's left.
   thought = @take_step(cast, evidence, crosses)
-    else advice(cast, evidence, possible_strangers(evidence), olives_left)
+    else advice(cast, evidence, @who_is_left(evidence, crosses), olives_left)
   page.paragraph("Medusa whispers: \"{thought}\"")
 }
 
@@ -58,6 +56,13 @@ fn Hints.take_step(edit self, cast: Cast, evidence: Evidence, crosses: Crosses) 
   step = try next_step(cast, evidence, edit uncrossed, "I have")
   @in_doubt.retain(snake => crosses.snakes.has(snake) or uncrossed.has(snake))
   "{preface}{step}"
+}
+
+// Once her steps have run out, only the crossed-off snakes need checking, as a cross may be wrong.
+fn Hints.who_is_left(self, evidence: Evidence, crosses: Crosses) -> List<Snake> {
+  @in_doubt.filter(
+    snake => not crosses.snakes.has(snake) or ring_without(evidence, snake, everyone) is not none
+  )
 }
 
 fn advice(cast: Cast, evidence: Evidence, in_doubt: [Snake], olives_left: Size) -> Text {
