@@ -1,0 +1,35 @@
+# Reviews
+
+## 2027-01-06, at 362df69 (after "Let me cross snakes off")
+
+**No bug found.**
+
+### What I tried
+- 5,000 games of the built program, half of them hard: seeds 20,000 to 21,999, and 500 from the whole
+  range, with 0, -1 and both ends. Each mixed olives, refused olives, right and wrong crosses,
+  uncrosses, notes and hints at random, and then named a snake.
+- A separate model read only the printed quarrel and objections. It agreed with whom each hint
+  cleared or left, each suggested olive, the drawn ring, the ending's route and how far back it goes,
+  the first gamble and the last line. Every ending was word for word that of the same game with no
+  crosses or hints. The model didn't check the reasons inside a step. For those I read a few endings,
+  the code that words them, and src/skeptic.tests.
+- In those games, no breakfast came twice, and the stranger showed no clear favor for an initial or a
+  place in the quarrel. The slowest opening took 0.6 s, and the slowest reply 0.1 s.
+- By hand: all twelve crossed off, the stranger crossed off and then fed, and crosses rubbed out one at
+  a time after that.
+- Odd lines: commas, tabs, CR LF, NUL, bad UTF-8, two snakes for one olive or name, "give up", no last
+  newline, a line of 200 MB, and the game piped into itself. None cost an olive or the guess.
+- Bad and repeated options, input that can't be read, Ctrl-D on a terminal, `NO_COLOR` and `--color`.
+
+### For the owner to decide
+Both look deliberate, and neither can cost a player the game.
+
+1. **An ending can give two lists of who was left after one olive.** Play `--hard --seed 21399`, with
+   `o j`, `o c` and `name a`. After Jasper's olive, the ending gives no step, and says "That leaves
+   Audrey, Doris, Enid, Hubert, Ivor and Keith." It clears Doris under Clive's olive. Further down, it
+   says that Jasper's olive "left Audrey, Enid, Hubert, Ivor and Keith", which is the exact list.
+   NOTES.md allows this, since "tried every ring" waits for the last olive, but a player may read it as
+   a contradiction. An olive had no line under it in 3 of the 5,000 endings.
+2. **The reply to an unknown line leaves out the new commands.** It's still "You can say: olive NAME,
+   name NAME, notes, look, hint, help or quit." So a player who mistypes `cross` is given a list
+   without it. The ticket asks only for the lists in the opening and in `help`.
