@@ -1,5 +1,32 @@
 # Reviews
 
+## 2027-01-07, at ddfa841 (a second look at the same code)
+
+**No bug found.**
+
+### What I tried
+- 12,000 games of the built program: seeds 40,000 to 45,999, ordinary and hard. The olives went at
+  random, to suspects, or where they'd tell least, mixed with hints and with right and wrong crosses.
+- The last review left out the reasons inside a step, so a new model checked each sentence of every
+  hint and ending against the printed quarrel and objections. All 154,000 steps held, with 5,700
+  chains among them. It did object when I changed a food in a step, or dropped a chain's first link.
+- The model also agreed with who was left, each suggested olive, the route, the first gamble, the
+  drawn ring and the last line. I gave each "Had you given" olive in a fresh game, and the same snakes
+  objected.
+- The stranger showed no favor for an initial, a place in the quarrel or naming both tastes, and a
+  seed's ordinary stranger told nothing of its hard one. It bluffed at 33 olives in 100. The slowest
+  opening took 0.8 s, and the slowest reply 0.14 s.
+- By hand: the ticket's commands and hints, plain English that resembles a command ("name a snake",
+  "name not a", "cross off Hilda"), look-alike letters, seeds at and past both ends, 2,000 hints in a
+  row, closed input, a full disk for output, and `--color` against plain output.
+
+### For the owner to decide
+Nothing new. Both points of the last review still stand, and the first is commoner than its figure
+suggests. In 120 of the 12,000 endings, a "That leaves" between two olives kept a snake that could
+already be ruled out, and in 16 the paragraph on the gamble then gave a shorter list for the same olive.
+Play `--hard --seed 40542`, with `o l`, `o h` and `name c`. After Lois's olive it says "That leaves
+Doris, Felix, Julian and Kenneth", and later that this olive "left Doris, Julian and Kenneth".
+
 ## 2027-01-06, at 362df69 (after "Let me cross snakes off")
 
 **No bug found.**
