@@ -1,5 +1,33 @@
 # Reviews
 
+## 2027-01-07, at 44d50e3 (a third look at the same code)
+
+**No bug found.**
+
+### What I tried
+- The earlier reviews drew olives at random, so I played every order of olives, from none to a whole
+  jar, on ordinary seeds 70,000 to 70,007 and hard seeds 70,000 to 70,079. That's 23,320 games. A new
+  model, which reads only what's printed, agreed with who was left, each suggested olive, the first
+  gamble and how far back the route goes. Neither the ring nor an olive's objectors changed with the
+  order. Medusa was without a chain in 86 games, and the slowest whole game took 0.3 s.
+- I sorted the sentences of those hints and explanations by shape, leaving out names and foods, and
+  read all 124 shapes. None was garbled or had an empty list, and no line was over 78 columns.
+- The tickets promise that old mornings stay as they were, so I built three earlier commits. In 2,000
+  games with no crosses, half of them hard, the output was that of 481881b, apart from the new line in
+  the list of commands. 1,000 ordinary seeds have the heads, quarrel, objections, stranger, ring and
+  last line that they had at 9855584 and 2650267. In cases 1 to 6 of both closed tickets that have
+  cases, the last hint and the ending's verdicts are still as asked.
+- Hard seeds 85,000 to 99,999 each left six suspects and had a first olive to suggest, and no breakfast
+  came twice. That olive went to a snake that's no suspect 11 times in 100, much as README.md says.
+  The slowest took 0.6 s, with seven hints.
+- On a terminal: the resize signal, stopping and resuming, arrow keys, backspace, Ctrl-D in the middle
+  of a line, several lines pasted at once, non-blocking input, a hangup, an interrupt, and six settings
+  of `TERM`. None cost an olive or the guess by mistake.
+- Forty games started at once with no seed got forty seeds, and each seed brought its opening back.
+
+### For the owner to decide
+Nothing new. The two points of 2027-01-06, below, are still open.
+
 ## 2027-01-07, at ddfa841 (a second look at the same code)
 
 **No bug found.**
