@@ -444,3 +444,66 @@ test "with all that she could clear crossed off, she says at once that I'll have
     expect said[5] == answers(["o Audrey", "o Dennis", "o Kitty", "name Edna"], "--seed 104")[3]
   })
 }
+
+test "the ending gives one account of who was left after an olive" with scenarios {
+  with_tool(() => {
+    text = answers(["o l", "o h", "name c"], "--hard --seed 40542")[2]
+    expect text.contains(
+      "while Irene ate honey. That leaves Doris, Julian and Kenneth. Felix is ruled out too, but that's hard to show yet. You gave Hilda an olive, and Gwen and Irene objected. * Felix and Julian are attached."
+    )
+    expect text.contains("did object, which left Doris, Julian and Kenneth, and")
+  })
+}
+
+test "a snake that's ruled out with no step is left off the list, until the ending goes back"
+    with scenarios {
+  with_tool(() => {
+    text = answers(["o j", "o c", "name a"], "--hard --seed 21399")[2]
+    expect text.contains(
+      "You gave Jasper an olive, and Basil and Felix objected. That leaves Audrey, Enid, Hubert, Ivor and Keith. Doris is ruled out too, but that's hard to show yet. You gave Clive an olive, and Gordon and Lois objected."
+    )
+    expect text.contains(
+      "go back to breakfast. That leaves Audrey, Doris, Enid, Hubert, Ivor and Keith. Had you given"
+    )
+  })
+}
+
+test "the ending agrees with Medusa that only one was left, and still clears the other"
+    with scenarios {
+  with_tool(() => {
+    expect hints_after("o j\n", 98).contains("That leaves only Gladys.")
+    text = answers(["o j", "o a", "name g"], "--seed 98")[2]
+    expect text.contains(
+      "That leaves only Gladys. Bernard is ruled out too, but that's hard to show yet. You gave Agnes an olive, and Enid and Keith objected. * Bernard is attached:"
+    )
+    expect text.contains("didn't taste. That leaves only Gladys, who made up every complaint.")
+  })
+}
+
+test "several snakes that are waiting for their steps share one sentence" with scenarios {
+  with_tool(() => {
+    expect answers(["o e", "o l", "name a"], "--seed 505")[2].contains(
+      "That leaves Alfred and Cynthia. Keith and Lionel are ruled out too, but that's hard to show yet. You gave Lionel"
+    )
+  })
+}
+
+test "the lists are exact among olives that I didn't give, too" with scenarios {
+  with_tool(() => {
+    expect answers(["o c", "name a"], "--hard --seed 137")[1].contains(
+      "That leaves Edna and Jasper. Gordon is ruled out too, but that's hard to show yet. Had you given Edna an olive, Bernard and Irene would have objected."
+    )
+  })
+}
+
+test "each list says who's ruled out too, until the route that it's on has given the step"
+    with scenarios {
+  with_tool(() => {
+    text = answers(["o f", "o j", "o i", "name a"], "--seed 1965")[3]
+    list = "That leaves Beryl and Kenneth. Lionel is ruled out too, but that's hard to show yet."
+    expect text.count(list) == 3
+    for olive in ["You gave Jasper", "You gave Ingrid", "Had you given Beryl"] {
+      expect text.contains("{list} {olive}")
+    }
+  })
+}
