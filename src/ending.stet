@@ -1,7 +1,7 @@
 // What happens once a snake has been named.
 import ./cast { Cast, pick }
 import ./evidence { Evidence, Olive, Snake, everyone }
-import ./explanation { checkable_step, method, next_step }
+import ./explanation { checkable_step, method, next_step, that_leaves }
 import ./gamble { gamble_text }
 import ./game { Ending }
 import ./page { Page }
@@ -101,7 +101,7 @@ fn write_solution(edit page: Page, cast: Cast, ending: Ending) {
   page.gap()
   in_doubt = write_reasoning(edit page, cast, ending)
   page.gap()
-  page.paragraph("That leaves only {cast.list(in_doubt)}, who made up every complaint.")
+  page.paragraph("{that_leaves(cast, in_doubt, ending.solution)}, who made up every complaint.")
 }
 
 // Returns those whom no step has cleared.
@@ -128,7 +128,7 @@ fn write_reasoning(edit page: Page, cast: Cast, ending: Ending) -> List<Snake> {
 
     page.gap()
     page.paragraph(
-      "That leaves {cast.list(possible)}, and nothing that you heard can tell them apart. For a sure way to the stranger, go back to {start}."
+      "{that_leaves(cast, possible, ending.evidence)}, and nothing that you heard can tell them apart. For a sure way to the stranger, go back to {start}."
     )
   }
 
@@ -202,10 +202,11 @@ fn write_olives(
   claim is_up_to_date(in_doubt, known)
 
   for olive in olives {
+    left = that_leaves(cast, in_doubt, known)
     known.olives.push(olive)
     if in_doubt.size > 1 {
       page.gap()
-      page.paragraph("That leaves {cast.list(in_doubt)}. {olive_text(cast, ending, olive)}")
+      page.paragraph("{left}. {olive_text(cast, ending, olive)}")
       if impossible_among(in_doubt, known).is_empty() { page.item("* That clears nobody new.") }
     }
 

@@ -9,12 +9,19 @@ import ./reasoning {
   Reason, dependents, has_only_suspects, keeps_suspects, obstacle, reason_applies, reason_to_clear,
   suspects,
 }
-import ./ring { Ring, has_only_possible, is_honest }
+import ./ring { Ring, could_be_stranger, has_only_possible, is_honest }
 import ./search { impossible_among }
 
 pub const method: Str = "To clear a snake, suppose that it's the stranger. Then the other eleven are all telling the truth, and none of them tastes its dish."
 
 data Step { cleared: List<Snake>, reason: Reason }
+
+// Begins every sentence that says who's left, in a hint or in the ending.
+pub fn that_leaves(cast: Cast, left: [Snake], evidence: Evidence) -> Text {
+  proved require every snake: Snake { left.has(snake) == could_be_stranger(evidence, snake) }
+
+  "That leaves {if left.size == 1 { "only " } else { "" }}{cast.list(left)}"
+}
 
 // Whichever ring is the true one, its stranger stays in doubt. It may not have been on the list to
 // begin with, if the player crossed it off.

@@ -4,7 +4,7 @@ import ./breakfast { Difficulty }
 import ./cast { Cast }
 import ./crosses { Crosses }
 import ./evidence { Evidence, Snake, everyone }
-import ./explanation { method, next_step }
+import ./explanation { method, next_step, that_leaves }
 import ./page { Page }
 import ./ring { could_be_stranger, keeps_possible }
 import ./safety { best_eater }
@@ -69,9 +69,8 @@ fn advice(cast: Cast, evidence: Evidence, in_doubt: [Snake], olives_left: Size) 
   // Those whom Medusa says are left are exactly those who could be the stranger.
   proved require every snake: Snake { in_doubt.has(snake) == could_be_stranger(evidence, snake) }
 
-  if in_doubt.size == 1 {
-    return "That leaves only {cast.list(in_doubt)}. You say it. I can't."
-  }
+  left = that_leaves(cast, in_doubt, evidence)
+  if in_doubt.size == 1 { return "{left}. You say it. I can't." }
 
   suggestion = if best_eater(evidence, olives_left) is some(eater) {
     "Give {cast.name(eater)} an olive. Whoever objects, we'll have enough to finish."
@@ -81,5 +80,5 @@ fn advice(cast: Cast, evidence: Evidence, in_doubt: [Snake], olives_left: Size) 
     "I can't get any further. It could be any of them, so you'll have to guess."
   }
 
-  "That leaves {cast.list(in_doubt)}. {suggestion}"
+  "{left}. {suggestion}"
 }

@@ -6,6 +6,8 @@ import re
 import subprocess
 import sys
 
+from model import neighbors, read_notes, rings
+
 SEEDS = range(int(sys.argv[1]) if len(sys.argv) > 1 else 100)
 FOOD = r"\b(?:figs|fish|eggs|honey|cheese|onions)\b"
 
@@ -38,40 +40,6 @@ def read_quarrel(text):
         speaks_of_both_sides = re.search(r"\b(both|side|left)\b", speech, re.I)
         tastes[snake] = foods * 2 if len(foods) == 1 and speaks_of_both_sides else foods
     return dishes, tastes
-
-
-def read_notes(text):
-    rows = re.findall(r"^  ([a-z]+) +(\w+) +(\w+) and (\S+)$", text, re.M)
-    dishes = {snake: dish for dish, snake, _, _ in rows}
-    tastes = {snake: [food for food in foods if food != "?"] for _, snake, *foods in rows}
-    return dishes, tastes
-
-
-def rings(dishes, tastes):
-    """Yields each ring of eleven in which every snake's complaints are true."""
-
-    def is_truthful(left, snake, right):
-        sides = [dishes[left], dishes[right]]
-        return all(tastes[snake].count(food) <= sides.count(food) for food in tastes[snake])
-
-    def grow(chain):
-        if len(chain) == 11:
-            if is_truthful(*chain[-2:], chain[0]) and is_truthful(chain[-1], *chain[:2]):
-                yield chain
-            return
-        for snake in dishes:
-            if snake > chain[0] and snake not in chain and (len(chain) < 2 or is_truthful(*chain[-2:], snake)):
-                yield from grow(chain + [snake])
-
-    for first in sorted(dishes)[:2]:
-        yield from grow([first])
-
-
-def neighbors(ring, snake):
-    if snake not in ring:
-        return set()
-    at = ring.index(snake)
-    return {ring[at - 1], ring[(at + 1) % 11]}
 
 
 def play(seed):
