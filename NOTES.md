@@ -13,14 +13,16 @@ None.
 6. I never lose an olive or the game to a line that wasn't understood.
 7. The same seed, the same kind of morning and the same commands give the same morning.
 8. When Medusa has no step left, she has cleared every snake that can't be the stranger on what I've
-   heard, unless I've crossed it off, and no other. Those who she says are left are exactly those who
-   could be the stranger, whatever I've crossed off.
+   heard, unless I've crossed it off, and no other.
 9. Whenever the game says that I had heard enough, it has shown me how, from what I really heard.
 10. On a hard morning, exactly one first olive is safe. README.md says what a safe olive is.
 11. The game never calls a safe olive a gamble, or a gamble safe, and it judges only by what I had
     heard when I gave it.
 12. Medusa says that no olive is safe only when none is.
 13. Crossing off never costs an olive or my guess, and never changes who objects or the ending.
+14. Wherever the game says who is left, or was left, it lists exactly those who could be the stranger at
+    that point, whatever I've crossed off.
+15. Every snake but the stranger gets a step in the ending.
 
 ## Other rules that a player would notice
 - The answer is the stranger. Reasoning may leave some of the ring's order open, and the ending shows it.
@@ -50,7 +52,9 @@ None.
   back to the last point at which some olive was safe, and says what Medusa's olives would have shown.
   That route has no more olives than the jar began with, counting the player's that it keeps.
 - The ending only says that Medusa has tried every ring after the player's last olive, or its route's.
-  After any other olive, it leaves in doubt a snake that has no step which can be checked.
+  After any other olive, a snake that has no step which can be checked waits for a later one.
+- When the ending goes back, the steps under the olives that it drops no longer count. So a snake that had
+  its step there may be "ruled out too" again, or back on the list, until it has had another.
 - If the player gave an olive, a paragraph between the ring and the last line says that none was a
   gamble, or tells the first that was: objectors who would leave too much for the other olives, whom
   they'd leave, and every snake that was safe instead. It uses the real objectors if they were that

@@ -202,16 +202,26 @@ fn write_olives(
   claim is_up_to_date(in_doubt, known)
 
   for olive in olives {
-    left = that_leaves(cast, in_doubt, known)
+    left = who_is_left_text(cast, known, in_doubt)
     known.olives.push(olive)
     if in_doubt.size > 1 {
       page.gap()
-      page.paragraph("{left}. {olive_text(cast, ending, olive)}")
+      page.paragraph("{left} {olive_text(cast, ending, olive)}")
       if impossible_among(in_doubt, known).is_empty() { page.item("* That clears nobody new.") }
     }
 
     write_steps(edit page, cast, known, edit in_doubt)
   }
+}
+
+// A snake is in doubt until it has had its step, which may come some olives after it's ruled out.
+fn who_is_left_text(cast: Cast, known: Evidence, in_doubt: [Snake]) -> Text {
+  left = possible_strangers(known)
+  opening = that_leaves(cast, left, known)
+  waiting = in_doubt.filter(snake => not left.has(snake))
+  if waiting.is_empty() { return "{opening}." }
+  verb = if waiting.size == 1 { "is" } else { "are" }
+  "{opening}. {cast.list(waiting)} {verb} ruled out too, but that's hard to show yet."
 }
 
 fn olive_text(cast: Cast, ending: Ending, olive: Olive) -> Text {
