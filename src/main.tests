@@ -507,3 +507,17 @@ test "each list says who's ruled out too, until the route that it's on has given
     }
   })
 }
+
+// After Flora's olive, Lionel is ruled out and has had no step. No olive here rules out another.
+test "an olive that rules out nobody new says so, unless it has a step under it" with scenarios {
+  with_tool(() => {
+    text = answers(["o f", "o j", "o i", "name a"], "--seed 1965")[3]
+    expect text.contains("Cynthia and Ingrid objected. * That clears nobody new. That leaves")
+    expect text.contains(
+      "Jasper and Lionel objected. * Lionel is attached: Ingrid's olive was tasted, so Ingrid has two neighbors, and two objections leave no room for a bluff. That leaves"
+    )
+    expect answers(["o f", "o g", "name a"], "--seed 1965")[2].contains(
+      "Audrey and Flora objected. * Lionel is attached: Medusa has tried every way of laying out the ring without Lionel, and none fits. That leaves"
+    )
+  })
+}
