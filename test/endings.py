@@ -15,7 +15,7 @@ INITIALS = "abcdefghijkl"
 
 # Few olives rule out a snake that has no step yet. These first olives do, so every way to go on from
 # them is tried.
-HARD_TO_SHOW = [("--seed 98", "j"), ("--seed 505", "e"), ("--seed 1965", "f"), ("--hard --seed 21399", "j")]
+HARD_TO_SHOW = [("--seed 505", "e"), ("--seed 905", "k"), ("--seed 1965", "f"), ("--hard --seed 21399", "j")]
 
 
 def play(options, lines):
@@ -62,6 +62,10 @@ def check_ending(text, snakes, fitting):
         eater, objectors, steps = olive[1], names_in(olive[2]), olive[3]
         fitting = [ring for ring in fitting if neighbors(ring, eater) == objectors & set(ring)]
         stepless = stepless - cleared_by(steps)
+        if cleared_by(steps):
+            assert "nobody new" not in steps, paragraph
+        else:
+            assert steps == (" * That clears nobody new." if possible() == left else ""), paragraph
         points[f"just after {eater}'s olive"] = fitting, stepless
 
     [stranger] = possible()
