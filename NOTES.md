@@ -53,6 +53,8 @@ None.
   That route has no more olives than the jar began with, counting the player's that it keeps.
 - The ending only says that Medusa has tried every ring after the player's last olive, or its route's.
   After any other olive, a snake that has no step which can be checked waits for a later one.
+- An olive has no line under it if it rules out only snakes that have to wait. Once all eleven have had
+  their steps, the ending tells no more olives.
 - When the ending goes back, the steps under the olives that it drops no longer count. So a snake that had
   its step there may be "ruled out too" again, or back on the list, until it has had another.
 - If the player gave an olive, a paragraph between the ring and the last line says that none was a

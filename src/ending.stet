@@ -6,7 +6,7 @@ import ./gamble { gamble_text }
 import ./game { Ending }
 import ./page { Page }
 import ./reasoning { has_only_suspects }
-import ./ring { could_be_stranger, keeps_possible }
+import ./ring { could_be_stranger, has_only_possible, keeps_possible }
 import ./search { impossible_among, possible_strangers }
 
 const parting_words: [Str; 8] = [
@@ -110,15 +110,13 @@ fn write_reasoning(edit page: Page, cast: Cast, ending: Ending) -> List<Snake> {
 
   page.paragraph("{method} From breakfast alone:")
   var known = ending.evidence.at_breakfast(), in_doubt = copy everyone[..]
-  write_steps(edit page, cast, known, edit in_doubt)
+  write_steps(edit page, cast, ending, known, edit in_doubt)
   kept = olives_in_common(ending.evidence.olives, ending.solution.olives)
   write_olives(edit page, cast, ending, ending.evidence.olives[..kept], edit known, edit in_doubt)
   possible = write_rest_of_heard(edit page, cast, ending, known, in_doubt)
   if possible.size == 1 { return possible }
 
-  if kept == ending.evidence.olives.size {
-    in_doubt = possible
-  } else {
+  if kept < ending.evidence.olives.size {
     // The solution has to stand without the olives that it drops, or it could need too many.
     start = if kept == 0 {
       "breakfast"
@@ -133,7 +131,6 @@ fn write_reasoning(edit page: Page, cast: Cast, ending: Ending) -> List<Snake> {
   }
 
   write_olives(edit page, cast, ending, ending.solution.olives[kept..], edit known, edit in_doubt)
-  write_last_steps(edit page, cast, ending.solution, edit in_doubt)
   in_doubt
 }
 
@@ -156,7 +153,7 @@ fn write_rest_of_heard(
   take known: Evidence,
   take in_doubt: List<Snake>,
 ) -> List<Snake> {
-  proved require ending.evidence.adds_to(known) and is_up_to_date(in_doubt, known)
+  proved require ending.evidence.adds_to(known) and is_up_to_date(in_doubt, known, ending)
 
   // So there's a step for every snake that the last line says the player could have cleared.
   claim every snake: Snake {
@@ -165,27 +162,20 @@ fn write_rest_of_heard(
 
   rest = ending.evidence.olives[known.olives.size..]
   write_olives(edit page, cast, ending, rest, edit known, edit in_doubt)
-  write_last_steps(edit page, cast, ending.evidence, edit in_doubt)
   in_doubt
 }
 
-// Trying every ring waits for the last olive, since a later olive may give a step that can be
-// checked.
-fn write_last_steps(edit page: Page, cast: Cast, known: Evidence, edit in_doubt: List<Snake>) {
-  proved require keeps_possible(in_doubt, known)
-
-  claim every snake: Snake { in_doubt.has(snake) == could_be_stranger(known, snake) }
-
-  while next_step(cast, known, edit in_doubt, "Medusa has") is some(step) {
-    decreases in_doubt.size
-
-    page.item("* {step}")
-  }
+// Whether this ends with the player's last olive, or the solution's.
+fn is_end_of_route(known: Evidence, ending: Ending) -> Bool {
+  known == ending.evidence or known == ending.solution
 }
 
-// The stranger is still on the list, and no short step would clear anyone who is.
-spec fn is_up_to_date(in_doubt: [Snake], known: Evidence) -> Bool {
-  keeps_possible(in_doubt, known) and has_only_suspects(in_doubt, known)
+// The stranger is still on the list, and no short step would clear anyone who is. At the end of a
+// route, nothing else would either.
+spec fn is_up_to_date(in_doubt: [Snake], known: Evidence, ending: Ending) -> Bool {
+  keeps_possible(in_doubt, known)
+    and has_only_suspects(in_doubt, known)
+    and (has_only_possible(in_doubt, known) or not is_end_of_route(known, ending))
 }
 
 fn write_olives(
@@ -196,27 +186,33 @@ fn write_olives(
   edit known: Evidence,
   edit in_doubt: List<Snake>,
 ) {
-  proved require is_up_to_date(in_doubt, known)
+  proved require is_up_to_date(in_doubt, known, ending)
 
   claim known.reports == (old known).reports and known.olives == (old known).olives + olives
-  claim is_up_to_date(in_doubt, known)
+  claim is_up_to_date(in_doubt, known, ending)
 
   for olive in olives {
-    left = who_is_left_text(cast, known, in_doubt)
-    known.olives.push(olive)
-    if in_doubt.size > 1 {
+    left = possible_strangers(known)
+    doubted = in_doubt.size
+    if doubted > 1 {
       page.gap()
-      page.paragraph("{left} {olive_text(cast, ending, olive)}")
-      if impossible_among(in_doubt, known).is_empty() { page.item("* That clears nobody new.") }
+      page.paragraph(
+        "{who_is_left_text(cast, known, left, in_doubt)} {olive_text(cast, ending, olive)}"
+      )
     }
 
-    write_steps(edit page, cast, known, edit in_doubt)
+    known.olives.push(olive)
+    write_steps(edit page, cast, ending, known, edit in_doubt)
+    if doubted > 1 and in_doubt.size == doubted and impossible_among(left, known).is_empty() {
+      page.item("* That clears nobody new.")
+    }
   }
 }
 
 // A snake is in doubt until it has had its step, which may come some olives after it's ruled out.
-fn who_is_left_text(cast: Cast, known: Evidence, in_doubt: [Snake]) -> Text {
-  left = possible_strangers(known)
+fn who_is_left_text(cast: Cast, known: Evidence, left: [Snake], in_doubt: [Snake]) -> Text {
+  proved require every snake: Snake { left.has(snake) == could_be_stranger(known, snake) }
+
   opening = that_leaves(cast, left, known)
   waiting = in_doubt.filter(snake => not left.has(snake))
   if waiting.is_empty() { return "{opening}." }
@@ -234,12 +230,44 @@ fn olive_text(cast: Cast, ending: Ending, olive: Olive) -> Text {
   }
 }
 
-fn write_steps(edit page: Page, cast: Cast, known: Evidence, edit in_doubt: List<Snake>) {
+fn write_steps(
+  edit page: Page,
+  cast: Cast,
+  ending: Ending,
+  known: Evidence,
+  edit in_doubt: List<Snake>,
+) {
   proved require keeps_possible(in_doubt, known)
 
-  claim is_up_to_date(in_doubt, known)
+  claim is_up_to_date(in_doubt, known, ending)
+
+  // Trying every ring waits for the last olive, since a later olive may give a step that can be
+  // checked.
+  if is_end_of_route(known, ending) {
+    write_last_steps(edit page, cast, known, edit in_doubt)
+  } else {
+    write_checkable_steps(edit page, cast, known, edit in_doubt)
+  }
+}
+
+fn write_checkable_steps(edit page: Page, cast: Cast, known: Evidence, edit in_doubt: List<Snake>) {
+  proved require keeps_possible(in_doubt, known)
+
+  claim keeps_possible(in_doubt, known) and has_only_suspects(in_doubt, known)
 
   while checkable_step(cast, known, edit in_doubt) is some(step) {
+    decreases in_doubt.size
+
+    page.item("* {step}")
+  }
+}
+
+fn write_last_steps(edit page: Page, cast: Cast, known: Evidence, edit in_doubt: List<Snake>) {
+  proved require keeps_possible(in_doubt, known)
+
+  claim every snake: Snake { in_doubt.has(snake) == could_be_stranger(known, snake) }
+
+  while next_step(cast, known, edit in_doubt, "Medusa has") is some(step) {
     decreases in_doubt.size
 
     page.item("* {step}")
