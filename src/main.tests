@@ -521,3 +521,38 @@ test "an olive that rules out nobody new says so, unless it has a step under it"
     )
   })
 }
+
+test "crosses can be written as the game writes them, with off, commas and and" with scenarios {
+  with_tool(() => {
+    text = replies(
+      "cross off Ernest\nCross Gordon OFF.\nx out h,i\nuncross Ernest, Gordon, and Hilda\n",
+      flags: "--hard",
+    )
+    expect text.split_text(" You have 2 olives. What now? ").list()[..4] == [
+      "Crossed off: Ernest.",
+      "Crossed off: Ernest and Gordon.",
+      "Crossed off: Ernest, Gordon, Hilda and Ivor.",
+      "Crossed off: Ivor.",
+    ]
+  })
+}
+
+const nobody_answers: Str = "Nobody answers to that. They are Audrey, Beryl, Cynthia, Doris, Ernest, Felix, Gordon, Hilda, Ivor, Julian, Kitty and Lois."
+
+test "off, commas and and name no snake, and excuse no other word" with scenarios {
+  with_tool(() => {
+    said = answers([
+      "notes",
+      "cross off",
+      "x ,",
+      "uncross and",
+      "cross off Ernest and Perseus",
+      "cross Ernest or Gordon",
+      "notes",
+    ])
+    expect said[1] == `Say which, as in "cross Audrey".` and said[2] == said[1]
+    expect said[3] == `Say which, as in "uncross Audrey".`
+    expect said[4] == nobody_answers and said[5] == nobody_answers
+    expect said[6] == said[0]
+  })
+}
