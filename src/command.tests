@@ -39,8 +39,59 @@ test "crossing takes at least one snake, and nothing but snakes" {
   expect read(each("cross", "x")) fails :cross_for_nobody
   expect read("uncross") fails :uncross_for_nobody
   verb = each("cross", "x", "uncross")
-  words = each("Zeus", "a Zeus", "Zeus a", "a Ber", "a, b", "a and b", "ab", "olive a", "name a")
+  words = each("Zeus", "a Zeus", "Zeus a", "a Ber", "a or b", "a; b", "ab", "olive a", "name a")
   expect read("{verb} {words}") fails :no_such_snake
+}
+
+test "any list that the game writes can be crossed off" (seed: Int, snakes: List<Snake>) {
+  if snakes.is_empty() { return }
+  cast = Cast.new(seed, :plain)
+  expect parse("cross off {cast.list(snakes)}.", cast) == :cross(snakes)
+  expect parse("uncross {cast.list(snakes)}", cast) == :uncross(snakes)
+}
+
+table Gap | text: Str {
+  space   | " "
+  comma   | ","
+  both    | ", "
+  several | " ,\t,"
+}
+
+type Verb = cross | x | uncross
+type Filler = Int where 0 <= it < 3
+type Word = name(Snake) | initial(Snake) | filler(Filler)
+
+test "a line of crosses means just its snakes, whatever is passed over between them" (
+  verb: Verb,
+  words: List<(Gap, Word, Bool)>,
+  last_gap: Gap?,
+) {
+  cast = Cast.new(7, :plain)
+  var line: Text = verb.name, snakes = List<Snake>()
+  for (gap, word, is_shouted) in words {
+    text: Text = match word {
+      :name(snake) => cast.name(snake)
+      :initial(snake) => cast.name(snake)[..1]
+      :filler(at) => ["and", "off", "out"][at]
+    }
+
+    line.add(gap.text + if is_shouted { text.upper_ascii() } else { text.lower_ascii() })
+    if word is :name(snake) | :initial(snake) { snakes.push(snake) }
+  }
+
+  if last_gap is some(gap) { line.add(gap.text) }
+  match (verb, snakes.is_empty()) {
+    (:uncross, true) => expect read(line) fails :uncross_for_nobody
+    (:uncross, false) => expect read(line) == :uncross(snakes)
+    (_, true) => expect read(line) fails :cross_for_nobody
+    (_, false) => expect read(line) == :cross(snakes)
+  }
+
+  expect read("{line},{each("Zeus", "offer", "or b")}") fails :no_such_snake
+}
+
+test "what comes before the verb isn't passed over" {
+  expect read(each(",cross b", ", x b", "and uncross b", "off cross b")) fails :not_a_command
 }
 
 // Every way to spend an olive or the guess.
@@ -76,6 +127,24 @@ test "nothing is spent on a snake that the player didn't call as the help says" 
           expect spent_on(spending.replace("WHO", word), cast) == called
         }
       }
+    }
+  }
+}
+
+test "no line of crosses spends anything" (verb: Verb, gap: Gap, rest: Text) {
+  for words in spendings + [rest] {
+    line = "{verb}{gap.text}{words.replace("WHO", "b")}"
+    expect spent_on(line, Cast.new(7, :plain)) is none
+  }
+}
+
+test "nothing is passed over in a line that would spend an olive or the guess" {
+  extra = each(",", " , ", " and ", " off ", " out ")
+  for spending in spendings {
+    line = " {spending.replace("WHO", "Beryl")} "
+    for at, char in line.bytes {
+      if char != ' ' { continue }
+      expect spent_on("{line[..at]}{extra}{line[at..]}", Cast.new(7, :plain)) is none
     }
   }
 }
