@@ -19,7 +19,8 @@ None.
 11. The game never calls a safe olive a gamble, or a gamble safe, and it judges only by what I had
     heard when I gave it.
 12. Medusa says that no olive is safe only when none is.
-13. Crossing off never costs an olive or my guess, and never changes who objects or the ending.
+13. No line of crosses, however it's written, costs an olive or my guess, or changes who objects or the
+    ending.
 14. Wherever the game says who is left, or was left, it lists exactly those who could be the stranger at
     that point, whatever I've crossed off.
 15. Every snake but the stranger gets a step in the ending.
@@ -35,6 +36,7 @@ None.
 - A snake can't have a second olive, since it would tell nothing new. So it's never named as safe.
 - A snake answers to its whole name or its initial, in any case. A name by itself neither feeds nor
   accuses.
+- A comma may come straight after `cross`, `x` or `uncross`, as in `x,b`, but not before it.
 - Hints are free, and use only what the player has heard. She suggests a safe olive whenever there is
   one, for a snake that's still in doubt where possible.
 - A cross is the player's opinion, and the game never says whether it's right. A crossed-off snake can

@@ -25,8 +25,10 @@ pub type Mistake =
   | only_a_name(Snake)
 
 pub fn parse(line: Str, cast: Cast) -> Command {
-  lowered = line.trim().trim_chars(ascii_set(".!")).lower_ascii()
-  words = lowered.words().list()
+  // A cross can be rubbed out, so its list may be written more freely than an olive or the guess.
+  is_list = is_line_of_crosses(line)
+  lowered = if is_list { tidy(line.replace(",", " ")) } else { tidy(line) }
+  words = lowered.words().filter(word => not (is_list and word is "and" | "off" | "out"))
   match words {
     [] => fail Mistake.blank
     ["notes"] => :notes
@@ -51,6 +53,14 @@ pub fn parse(line: Str, cast: Cast) -> Command {
     [who] => fail Mistake.only_a_name(find(who, cast) else fail Mistake.not_a_command)
     else => fail Mistake.not_a_command
   }
+}
+
+fn tidy(line: Str) -> Text { line.trim().trim_chars(ascii_set(".!")).lower_ascii() }
+
+fn is_line_of_crosses(line: Str) -> Bool {
+  lowered = tidy(line)
+  first = lowered.words().first() else return false
+  first.cut(',').0 is "cross" | "x" | "uncross"
 }
 
 fn find_all(words: [Str], cast: Cast) -> List<Snake> {

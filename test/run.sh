@@ -27,3 +27,6 @@ grep -q 'you are right' out
 # There's no limit to how many times a line may name a snake to cross off.
 { printf 'x'; yes ' l a' | head -n 500000 | tr -d '\n'; echo; } | "$PROGRAM" --seed 7 > out
 grep -q '^Crossed off: Audrey and Lois\.$' out
+
+{ printf 'x'; yes ',off l, and a' | head -n 500000 | tr -d '\n'; echo; } | "$PROGRAM" --seed 7 > out
+grep -q '^Crossed off: Audrey and Lois\.$' out
