@@ -556,3 +556,13 @@ test "off, commas and and name no snake, and excuse no other word" with scenario
     expect said[6] == said[0]
   })
 }
+
+test "a line that's no command is told of cross and uncross too, and costs nothing" with scenarios {
+  with_tool(() => {
+    lines = "crosss e\n\nolive Lois and Doris\nolive off Lois\nname Julian, Lois\nolive Lois,\n"
+    you_can_say = "You can say: olive NAME, name NAME, cross NAMES, uncross NAMES, notes, look, hint, help or quit."
+    prompt = " You have 2 olives. What now? "
+    expect replies(lines, flags: "--hard")
+      .starts_with("{you_can_say}{prompt}".repeat(5) + "{nobody_answers}{prompt}")
+  })
+}
