@@ -124,8 +124,7 @@ pub fn refusal_text(cast: Cast, refusal: Refusal, eater: Snake) -> Text {
 pub fn mistake_text(cast: Cast, mistake: Mistake) -> Text {
   example = cast.name(0)
   match mistake {
-    :blank | :not_a_command =>
-      "You can say: olive NAME, name NAME, notes, look, hint, help or quit."
+    :blank | :not_a_command => "You can say: olive NAME, name NAME, cross NAMES, uncross NAMES, notes, look, hint, help or quit."
     :olive_for_nobody => "Twelve mouths open. Say whose, as in \"olive {example}\"."
     :name_of_nobody => "Say which, as in \"name {example}\"."
     :cross_for_nobody => "Say which, as in \"cross {example}\"."
