@@ -566,3 +566,93 @@ test "a line that's no command is told of cross and uncross too, and costs nothi
       .starts_with("{you_can_say}{prompt}".repeat(5) + "{nobody_answers}{prompt}")
   })
 }
+
+test "a command's other names get the same answer" with scenarios {
+  with_tool(() => {
+    (other, usual) = each(("quarrel", "look"), ("rules", "help"), ("?", "help"), ("Hint!", "hint"))
+    expect printed_answers([other], "--seed 7") == printed_answers([usual], "--seed 7")
+  })
+}
+
+test "q and exit leave too" with scenarios {
+  with_tool(() => {
+    expect replies("{each("q", "exit")}\nname Hilda\n")
+      == "You tiptoe out, and all twelve wave. To come back, use --seed 7."
+  })
+}
+
+test "half a command is answered with how to finish it" with scenarios {
+  with_tool(() => {
+    (line, answer) = each(
+      (
+        "Hilda",
+        `Hilda looks up. Say "olive Hilda" to feed it, or "name Hilda" to call it the stranger.`,
+      ),
+      ("give olive", `Twelve mouths open. Say whose, as in "olive Audrey".`),
+      ("accuse", `Say which, as in "name Audrey".`),
+    )
+    expect replies("{line}\n").starts_with("{answer} You have 3 olives. What now?")
+  })
+}
+
+test "a second helping is refused, and an empty jar is the first reason" with scenarios {
+  with_tool(() => {
+    said = answers(["o a", "feed Audrey an olive", "o b", "o c", "o a"], "--seed 7")
+    expect said[1]
+      == "Audrey has had one, and another would tell you nothing new. You keep the olive."
+    expect said[4] == "Audrey looks into the jar, and then at you. There are none left."
+  })
+}
+
+test "once all eleven have had their steps, the ending tells no more olives" with scenarios {
+  with_tool(() => {
+    text = answers(["o h", "o a", "o b", "name h"], "--seed 7")[3]
+    expect text.contains(
+      "You gave Hilda an olive, and nobody objected. * Beryl, Cynthia, Gordon, Ivor and Lois are attached: only the stranger's olive goes untasted, and Hilda's did. That leaves only Hilda, who made up every complaint."
+    )
+    expect text.count("You gave") == 1 and not text.contains("That clears nobody new")
+    expect text.ends_with(
+      "None of your olives was a gamble. You found Hilda, and you had heard enough to be sure."
+    )
+  })
+}
+
+test "an olive of mine that the route comes back to is told as mine" with scenarios {
+  with_tool(() => {
+    text = answers(["o l", "o h", "name c"], "--hard --seed 40542")[2]
+    (_, some(route)) = text.cut_text("go back to breakfast.") else panic("it goes back")
+    (first, some(second)) = route.cut_text(
+      "That leaves Doris, Hilda, Kenneth and Lois. You gave Lois an olive, and Audrey and Edna objected."
+    ) else panic("the route has Lois's olive")
+    expect first.contains("Had you given Felix an olive, Edna and Irene would have objected.")
+    expect second.split_text("* ").list()[1..].map(step => step.cut_text(" attached").0)
+      == ["Lois is", "Hilda is", "Doris is"]
+    expect second.contains("That leaves only Kenneth, who made up every complaint.")
+  })
+}
+
+test "a seed may be negative" with scenarios {
+  with_tool(() => {
+    said = answers(["o a", "name b"], "--seed -1")
+    expect said[0].starts_with("Agnes") and said[0].count(": \"") == 2
+    expect said[0].contains("Doris: \"") and said[0].contains("Lavinia: \"")
+    expect said[1].contains(
+      "The stranger was Gladys, who asks if there is any more, and stays for lunch."
+    )
+    expect said[1].contains(
+      ".-Lavinia----Beryl------Ingrid-----Cynthia----Kenneth----Enid-------. | | '------Agnes------Doris------Flora------Horace-----Julian-----------'"
+    )
+  })
+}
+
+test "a seed may be the largest number" with scenarios {
+  with_tool(() => {
+    said = answers(["o a", "name b"], "--hard --seed 9223372036854775807")
+    expect said[0].contains("Alfred") and said[0].count(": \"") == 3
+    expect ["Clive", "Hilda", "Keith"].all(name => said[0].contains("{name}: \""))
+    expect said[1].contains("The stranger was Clive,")
+    expect said[1].ends_with(
+      "Your olive to Alfred was a gamble. Had Fergus and Keith objected, Bernard, Clive, Ivor and Julian would have been left, and with 1 olive you couldn't have been sure to tell them apart. You got away with it. The only safe one was Fergus. You had heard enough to clear Bernard, who will be bringing this up for years."
+    )
+  })
+}

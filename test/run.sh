@@ -20,6 +20,14 @@ seed=$(sed -n '1s/.*(seed \([0-9]*\))/\1/p' first)
 seed=$(sed -n '1s/.*(hard, seed \([0-9]*\))/\1/p' first)
 "$PROGRAM" --hard --seed "$seed" < /dev/null | cmp - first
 
+# Input that can't be read is reported after the opening and the first prompt.
+status=0
+"$PROGRAM" --seed 7 < . > out 2> error || status=$?
+test "$status" = 2
+"$PROGRAM" --seed 7 < /dev/null | sed '/What now?$/q' | cmp - out
+test "$(wc -l < error)" = 1
+grep -q '^snakes:' error
+
 # A very long line is just another line that isn't understood.
 { head -c 10000000 /dev/zero | tr '\0' s; printf '\r\nname h\r\n'; } | "$PROGRAM" --seed 7 > out
 grep -q 'you are right' out
