@@ -1,6 +1,8 @@
 import random
 import ./breakfast { Difficulty }
+import ./evidence { Snake, everyone }
 import ./game { Game }
+import ./search { possible_strangers }
 
 fn ending_text(
   seed: Int,
