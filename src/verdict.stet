@@ -1,5 +1,4 @@
-// The ending's last line, which says whether the player had heard enough for the name that they
-// gave.
+// The ending's last line, which says whether the player had heard enough to name that snake.
 import ./cast { Cast }
 import ./evidence { Snake }
 import ./game { Ending }
