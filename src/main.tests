@@ -3,10 +3,8 @@ import random
 import server/scenarios { becomes_true, run_command, start_command }
 import ./breakfast { Difficulty }
 import ./evidence { everyone }
-import ./explanation { method }
+import ./player { cross_everyone, with_tool }
 import ./reasoning { suspects }
-
-fn with_tool(scene: fn()) { scenarios.run(main, autostart: false, scene) }
 
 test "a seed repeats its morning, and another seed doesn't" with scenarios {
   with_tool(() => {
@@ -128,24 +126,6 @@ test "each line is answered before the next is typed" with scenarios {
   })
 }
 
-test "hints take one step at a time, cost nothing, and end in advice" with scenarios {
-  with_tool(() => {
-    text = replies("hint\n".repeat(7))
-    expect text.count("To clear a snake") == 1 and text.count("is attached") == 6
-    expect text.count("You have 3 olives.") == 7
-    expect text.contains("That leaves Beryl, Cynthia, Gordon, Hilda, Ivor and Lois. Give ")
-    expect replies("olive Hilda\nhint\nhint\n").contains("That leaves only Hilda.")
-  })
-}
-
-test "hints admit it when the olives have been wasted" with scenarios {
-  with_tool(() => {
-    hints = "hint\n".repeat(12)
-    expect replies("o d\no f\n{hints}").contains("No olive is safe now.")
-    expect replies("o d\no f\no e\n{hints}").contains("I can't get any further.")
-  })
-}
-
 // In seed 1, the snake whose initial is I is Ingrid.
 test "giving in doesn't feed Ingrid" with scenarios {
   with_tool(() => {
@@ -174,52 +154,6 @@ test "a step says once what Doris tastes, and rules Doris out for both who need 
 
 // Types these lines, and then asks for more hints than Medusa can have steps.
 fn hints_after(lines: Str, seed: Int) -> Text { replies("{lines}{"hint\n".repeat(12)}", seed) }
-
-test "hints go on until only those who could be the stranger are left" with scenarios {
-  set_time_limit(120s)
-  with_tool(() => {
-    expect hints_after("o Daphne\no Cedric\no Irene\n", 15).contains("That leaves only Fergus.")
-    expect hints_after("o Ernest\n", 4).contains("That leaves only Ingrid.")
-    expect hints_after("o Audrey\no Dennis\no Kitty\n", 104)
-      .contains("That leaves Edna and Hubert.")
-    expect hints_after("o Cedric\n", 15)
-      .contains("That leaves Daphne, Fergus, Hubert, Irene and Lois.")
-  })
-}
-
-test "where short steps run out, the hints go on by chains" with scenarios {
-  set_time_limit(120s)
-  with_tool(() => {
-    (seed, olives, cleared) = each(
-      (15, "o Daphne\no Cedric\no Irene\n", "Hubert is"),
-      (4, "o Ernest\n", "Beryl is"),
-      (4, "o Ernest\n", "Dennis is"),
-      (4, "o Ernest\n", "Lois is"),
-      (104, "o Audrey\no Dennis\no Kitty\n", "Bernard and Ivor are"),
-    )
-    text = hints_after(olives, seed)
-    expect text.contains("{cleared} attached. Suppose that") and not text.contains("every way")
-  })
-}
-
-test "Medusa suggests an olive for a snake that's left, ahead of one that a chain has cleared"
-    with scenarios {
-  with_tool(() => {
-    expect hints_after("o a\n", 203).contains("That leaves Gladys and Ivor. Give Gladys an olive.")
-  })
-}
-
-test "Medusa suggests a safe olive if there is one, and says so if there isn't" with scenarios {
-  set_time_limit(120s)
-  with_tool(() => {
-    expect hints_after("o Beryl\n", 3)
-      .contains("That leaves Ingrid and Julian. Give Ingrid an olive.")
-    expect hints_after("o Cynthia\n", 9)
-      .contains("That leaves Agnes, Basil, Dennis, Flora and Joyce. Give Agnes an olive.")
-    expect hints_after("o Ernest\n", 2)
-      .contains("No olive is safe now. Try one on any of them, and hope.")
-  })
-}
 
 // Returns what the ending says below the drawn ring.
 fn after_ring(text: Str) -> Text { text.cut_text("------'").1 else panic("the ring is drawn") }
@@ -359,8 +293,6 @@ test "crosses are free, even with the jar empty" with scenarios {
   })
 }
 
-const cross_everyone: Str = "x a b c d e f g h i j k l"
-
 test "crosses change neither who objects nor the ending" with scenarios {
   set_time_limit(120s)
   with_tool(() => {
@@ -383,65 +315,6 @@ test "the opening and the help have a line for crossing off" with scenarios {
   with_tool(() => {
     lines = run_command("--seed 7", input: "help\n").stdout.lines()
     expect lines.count(line => line.starts_with("  cross ") and line.contains("uncross")) == 2
-  })
-}
-
-fn whisper(thought: Str) -> Text { "Medusa whispers: \"{thought}\"" }
-
-const give_lois: Str = "That leaves Audrey, Beryl, Doris, Felix, Julian and Lois. Give Lois an olive. Whoever objects, we'll have enough to finish."
-
-test "Medusa takes up from where my crosses have got to" with scenarios {
-  with_tool(() => {
-    said = answers(["x e g h i k", "hint", "hint"])
-    expect said[1] == whisper(
-      "{method} Cynthia is attached, or Audrey, Ernest and Felix would all be tasting honey from Hilda, who has only two sides."
-    )
-    expect said[2] == whisper(give_lois)
-  })
-}
-
-test "rubbing out a cross brings back a step that she skipped, but not one that she gave"
-    with scenarios {
-  with_tool(() => {
-    said = answers(["hint", "x e g h i k c", "hint", "uncross e g", "hint", "hint"])
-    expect said[0] == whisper("{method} Ernest is attached, or Hilda couldn't be tasting fish.")
-    expect said[2] == whisper(give_lois)
-    expect said[4] == whisper("Gordon is attached, or Cynthia couldn't be tasting figs.")
-    expect said[5] == whisper(give_lois)
-  })
-}
-
-test "a step that clears several says attached only of those with no cross" with scenarios {
-  with_tool(() => {
-    said = answers(["x e g h i k c", "olive Lois", "x d l", "hint", "uncross d l", "hint"])
-    reason =
-      "Lois can't have three neighbors, so Beryl, Felix or Julian was bluffing about that olive."
-    expect said[3] == whisper("{method} Audrey is attached: {reason}")
-    expect said[5] == whisper("Doris and Lois are attached: {reason}")
-  })
-}
-
-test "wrong crosses don't change who's left, and how to clear a snake waits for her first step"
-    with scenarios {
-  with_tool(() => {
-    said = answers([cross_everyone, "hint", "uncross g", "hint"])
-    expect said[1] == whisper(give_lois)
-    expect said[3] == whisper("{method} Gordon is attached, or Cynthia couldn't be tasting figs.")
-  })
-}
-
-test "with all that she could clear crossed off, she says at once that I'll have to guess"
-    with scenarios {
-  set_time_limit(120s)
-  with_tool(() => {
-    said = answers(
-      ["o Audrey", "o Dennis", "o Kitty", "x a b c d f g i j k l", "hint", "name Edna"],
-      "--seed 104",
-    )
-    expect said[4] == whisper(
-      "That leaves Edna and Hubert. I can't get any further. It could be any of them, so you'll have to guess."
-    )
-    expect said[5] == answers(["o Audrey", "o Dennis", "o Kitty", "name Edna"], "--seed 104")[3]
   })
 }
 
