@@ -1,5 +1,10 @@
+import server/scenarios
+import ./player { play }
+
 // In this cast, the first two snakes are Audrey and Beryl.
 fn read(line: Str) -> Command { parse(line, Cast.new(7, :plain)) }
+
+const nobody_answers: Str = "Nobody answers to that. They are Audrey, Beryl, Cynthia, Doris, Ernest, Felix, Gordon, Hilda, Ivor, Julian, Kitty and Lois."
 
 test "there are several ways to give an olive" {
   line = each(
@@ -19,6 +24,11 @@ test "any snake can be named in full or by its initial" (seed: Int, snake: Snake
   expect parse("accuse {cast.name(snake)[..1]}", cast) == :name(snake)
 }
 
+test "a command's other names get the same answer" with scenarios {
+  (other, usual) = each(("quarrel", "look"), ("rules", "help"), ("?", "help"), ("Hint!", "hint"))
+  expect play("--seed 7", [other]).printed == play("--seed 7", [usual]).printed
+}
+
 test "a line that isn't clear is refused" {
   expect read("  ") fails :blank
   expect read("Beryl") fails :only_a_name(1)
@@ -28,6 +38,38 @@ test "a line that isn't clear is refused" {
     each("name Basil", "olive Beryls", "feed BER", "name b?", "olive 2")
   ) fails :no_such_snake
   expect read(each("name a snake", "olive a b", "give a olive", "n b", "é")) fails :not_a_command
+}
+
+test "half a command is answered with how to finish it" with scenarios {
+  (line, answer) = each(
+    (
+      "Hilda",
+      `Hilda looks up. Say "olive Hilda" to feed it, or "name Hilda" to call it the stranger.`,
+    ),
+    ("give olive", `Twelve mouths open. Say whose, as in "olive Audrey".`),
+    ("accuse", `Say which, as in "name Audrey".`),
+  )
+  expect play("--seed 7", [line]).replies.starts_with("{answer} You have 3 olives. What now?")
+}
+
+test "a line that's no command is told of cross and uncross too, and costs nothing" with scenarios {
+  lines = [
+    "crosss e",
+    "",
+    "olive Lois and Doris",
+    "olive off Lois",
+    "name Julian, Lois",
+    "olive Lois,",
+  ]
+  you_can_say = "You can say: olive NAME, name NAME, cross NAMES, uncross NAMES, notes, look, hint, help or quit."
+  prompt = " You have 2 olives. What now? "
+  expect play("--hard --seed 7", lines).replies
+    .starts_with("{you_can_say}{prompt}".repeat(5) + "{nobody_answers}{prompt}")
+}
+
+test "lines that aren't understood cost nothing" with scenarios {
+  lines = ["", "olive", "olive Zeus", "name", "name Zeus", "Hilda", "help", "look"]
+  expect play("--seed 7", lines).replies.count("You have 3 olives. What now?") == lines.size
 }
 
 test "snakes are crossed and uncrossed by whole names or initials" {
@@ -94,6 +136,49 @@ test "what comes before the verb isn't passed over" {
   expect read(each(",cross b", ", x b", "and uncross b", "off cross b")) fails :not_a_command
 }
 
+test "crosses can be written as the game writes them, with off, commas and and" with scenarios {
+  text = play("--hard --seed 7", [
+    "cross off Ernest",
+    "Cross Gordon OFF.",
+    "x out h,i",
+    "uncross Ernest, Gordon, and Hilda",
+  ]).replies
+  expect text.split_text(" You have 2 olives. What now? ").list()[..4] == [
+    "Crossed off: Ernest.",
+    "Crossed off: Ernest and Gordon.",
+    "Crossed off: Ernest, Gordon, Hilda and Ivor.",
+    "Crossed off: Ivor.",
+  ]
+}
+
+test "a line with no snake, or with a word that isn't one, changes no cross" with scenarios {
+  said = play("--hard --seed 7", [
+    "notes", "cross e Perseus", "notes", "cross", "uncross", "x g", "uncross g Perseus", "x a",
+  ]).answers
+  expect said[1] == nobody_answers
+  expect said[2] == said[0]
+  expect said[3] == `Say which, as in "cross Audrey".`
+  expect said[4] == `Say which, as in "uncross Audrey".`
+  expect said[6] == said[1] and said[7] == "Crossed off: Audrey and Gordon."
+  expect play("--seed 9", ["x"]).answers == [`Say which, as in "cross Agnes".`]
+}
+
+test "off, commas and and name no snake, and excuse no other word" with scenarios {
+  said = play("--hard --seed 7", [
+    "notes",
+    "cross off",
+    "x ,",
+    "uncross and",
+    "cross off Ernest and Perseus",
+    "cross Ernest or Gordon",
+    "notes",
+  ]).answers
+  expect said[1] == `Say which, as in "cross Audrey".` and said[2] == said[1]
+  expect said[3] == `Say which, as in "uncross Audrey".`
+  expect said[4] == nobody_answers and said[5] == nobody_answers
+  expect said[6] == said[0]
+}
+
 // Every way to spend an olive or the guess.
 const spendings: List<Text> = [
   "olive WHO",
@@ -129,6 +214,11 @@ test "nothing is spent on a snake that the player didn't call as the help says" 
       }
     }
   }
+}
+
+// In seed 1, the snake whose initial is I is Ingrid.
+test "giving in doesn't feed Ingrid" with scenarios {
+  expect play("--seed 1", ["give in"]).replies.contains("You have 3 olives.")
 }
 
 test "no line of crosses spends anything" (verb: Verb, gap: Gap, rest: Text) {

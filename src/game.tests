@@ -1,5 +1,7 @@
+import server/scenarios
 import ./breakfast { full_report_count, suspect_count }
 import ./evidence { Food, Tastes }
+import ./player { one_line, play }
 import ./safety { safe_eaters }
 import ./search { possible_strangers, rings_that_fit }
 
@@ -143,6 +145,14 @@ test "the stranger is any of the suspects, and sometimes bluffs" {
   expect 25 <= bluffs <= 55
 }
 
+test "an olive brings objections, which go into the notes" with scenarios {
+  text = play("--seed 7", ["olive Audrey", "notes"]).replies
+  expect text.contains("Felix: \"") and text.contains("Ivor: \"") and text.count(": \"") == 2
+  expect text.contains("onions Audrey fish and cheese") and text.contains("honey Kitty figs and ?")
+  expect text.contains("Audrey had an olive, and Felix and Ivor objected. You have 2 olives.")
+  expect play("--seed 7", ["olive Hilda"]).replies.contains("Nobody objects at all.")
+}
+
 test "a second helping and a fourth olive are refused" {
   var game = Game.deal(1)
   _ = game.give_olive(0)
@@ -151,6 +161,18 @@ test "a second helping and a fourth olive are refused" {
   _ = game.give_olive(1)
   _ = game.give_olive(2)
   expect game.give_olive(3) fails :no_olives_left
+}
+
+test "a second helping is refused, and an empty jar is the first reason" with scenarios {
+  said = play("--seed 7", ["o a", "feed Audrey an olive", "o b", "o c", "o a"]).answers
+  expect said[1]
+    == "Audrey has had one, and another would tell you nothing new. You keep the olive."
+  expect said[4] == "Audrey looks into the jar, and then at you. There are none left."
+}
+
+test "an olive that's refused costs nothing" with scenarios {
+  expect play("--seed 7", ["o a", "o a"]).replies.count("You have 2 olives.") == 2
+  expect play("--seed 7", ["o a", "o b", "o c", "o d"]).replies.contains("There are none left.")
 }
 
 test "the solution keeps all that it can of the player's olives, and adds only sure ones" {
@@ -184,4 +206,13 @@ test "a hard morning refuses a third olive" {
   _ = game.give_olive(0)
   _ = game.give_olive(1)
   expect game.give_olive(2) fails :no_olives_left
+}
+
+test "a hard morning counts two olives, and says how to come back" with scenarios {
+  set_time_limit(120s)
+  text = one_line(play("--hard --seed 7", ["o a", "o b", "o c", "quit"]).output)
+  expect text.contains("You have 2 olives left in the jar.")
+  expect text.contains("help, quit You have 2 olives. What now?")
+  expect text.count("The jar is empty.") == 2 and text.count("There are none left.") == 1
+  expect text.ends_with("To come back, use --hard --seed 7.")
 }

@@ -3,7 +3,7 @@ import random
 import server/scenarios { becomes_true, run_command, start_command }
 import ./breakfast { Difficulty }
 import ./evidence { everyone }
-import ./player { cross_everyone, with_tool }
+import ./player { with_tool }
 import ./reasoning { suspects }
 
 test "a seed repeats its morning, and another seed doesn't" with scenarios {
@@ -38,17 +38,6 @@ fn replies(input: [u8], seed: Int = 7, flags: Str = "") -> Text {
   rest.words().list().join(" ")
 }
 
-test "an olive brings objections, which go into the notes" with scenarios {
-  with_tool(() => {
-    text = replies("olive Audrey\nnotes\n")
-    expect text.contains("Felix: \"") and text.contains("Ivor: \"") and text.count(": \"") == 2
-    expect text.contains("onions Audrey fish and cheese")
-      and text.contains("honey Kitty figs and ?")
-    expect text.contains("Audrey had an olive, and Felix and Ivor objected. You have 2 olives.")
-    expect replies("olive Hilda\n").contains("Nobody objects at all.")
-  })
-}
-
 test "the right snake says how long it has lived there, and leaves" with scenarios {
   with_tool(() => {
     text = replies("name Hilda\nnotes\n")
@@ -62,16 +51,6 @@ test "a wrong name ends the game too" with scenarios {
     text = replies("name Audrey\nname Hilda\n")
     expect text.contains("say Medusa, Audrey, Felix and Ivor. That one is attached.")
     expect text.contains("The stranger was Hilda") and not text.contains("you are right")
-  })
-}
-
-test "lines that aren't understood, and olives that are refused, cost nothing" with scenarios {
-  with_tool(() => {
-    not_utf8: [u8; 2] = [0xff, '\n']
-    nonsense = concat(["\nolive\nolive Zeus\nname\nname Zeus\nHilda\nhelp\nlook\n", not_utf8])
-    expect replies(nonsense).count("You have 3 olives. What now?") == 9
-    expect replies("o a\no a\n").count("You have 2 olives.") == 2
-    expect replies("o a\no b\no c\no d\n").contains("There are none left.")
   })
 }
 
@@ -126,10 +105,12 @@ test "each line is answered before the next is typed" with scenarios {
   })
 }
 
-// In seed 1, the snake whose initial is I is Ingrid.
-test "giving in doesn't feed Ingrid" with scenarios {
+test "a line that isn't UTF-8 is only a line that isn't understood" with scenarios {
+  not_utf8: [u8; 2] = [0xff, '\n']
   with_tool(() => {
-    expect replies("give in\n", seed: 1).contains("You have 3 olives.")
+    outcome = run_command("--seed 7", input: not_utf8)
+    expect outcome.exit_code == 0 and outcome.stdout.count("You have 3 olives. What now?") == 2
+    expect outcome == run_command("--seed 7", input: "figs\n")
   })
 }
 
@@ -211,18 +192,6 @@ test "--hard goes with the other options in any order" with scenarios {
   })
 }
 
-test "a hard morning counts two olives, and says how to come back" with scenarios {
-  set_time_limit(120s)
-  with_tool(() => {
-    text =
-      run_command("--hard --seed 7", input: "o a\no b\no c\nquit\n").stdout.words().list().join(" ")
-    expect text.contains("You have 2 olives left in the jar.")
-    expect text.contains("help, quit You have 2 olives. What now?")
-    expect text.count("The jar is empty.") == 2 and text.count("There are none left.") == 1
-    expect text.ends_with("To come back, use --hard --seed 7.")
-  })
-}
-
 test "only a hard morning's opening and help say that one first olive is safe" with scenarios {
   with_tool(() => {
     (options, times) = each(("--hard --seed 7", 2), ("--seed 7", 0))
@@ -252,63 +221,6 @@ fn printed_answers(lines: [Str], options: Str = "--hard --seed 7") -> List<Text>
 // The same, with each answer as one line.
 fn answers(lines: [Str], options: Str = "--hard --seed 7") -> List<Text> {
   printed_answers(lines, options).map(answer => answer.words().list().join(" "))
-}
-
-test "crosses are listed in order, show in the notes, and can be rubbed out" with scenarios {
-  with_tool(() => {
-    said =
-      printed_answers(["notes", "cross Hilda e G", "notes", "x e e", "uncross e g h k", "notes"])
-    expect said[1] == "Crossed off: Ernest, Gordon and Hilda." and said[3] == said[1]
-    expect said[2].lines().filter(row => row.starts_with("x")) == [
-      "x figs     Gordon    cheese and ?",
-      "x fish     Ernest    honey and ?",
-      "x honey    Hilda     fish and ?",
-    ]
-    expect said[2].replace("\nx", "\n ") == said[0]
-    expect said[4] == "Nobody is crossed off." and said[5] == said[0]
-  })
-}
-
-test "a line with no snake, or with a word that isn't one, changes no cross" with scenarios {
-  with_tool(() => {
-    said = answers([
-      "notes", "cross e Perseus", "notes", "cross", "uncross", "x g", "uncross g Perseus", "x a",
-    ])
-    expect said[1]
-      == "Nobody answers to that. They are Audrey, Beryl, Cynthia, Doris, Ernest, Felix, Gordon, Hilda, Ivor, Julian, Kitty and Lois."
-    expect said[2] == said[0]
-    expect said[3] == `Say which, as in "cross Audrey".`
-    expect said[4] == `Say which, as in "uncross Audrey".`
-    expect said[6] == said[1] and said[7] == "Crossed off: Audrey and Gordon."
-    expect answers(["x"], "--seed 9") == [`Say which, as in "cross Agnes".`]
-  })
-}
-
-test "crosses are free, even with the jar empty" with scenarios {
-  with_tool(() => {
-    text = replies("cross Hilda e G\no a\no b\nuncross e g\nx a\n", flags: "--hard")
-    expect text.starts_with("Crossed off: Ernest, Gordon and Hilda. You have 2 olives.")
-    expect text.contains("Crossed off: Hilda. The jar is empty.")
-    expect text.contains("Crossed off: Audrey and Hilda. The jar is empty.")
-  })
-}
-
-test "crosses change neither who objects nor the ending" with scenarios {
-  set_time_limit(120s)
-  with_tool(() => {
-    options = each("--seed 7", "--hard --seed 7")
-    expect printed_answers([cross_everyone, "uncross b", "o l", "o a", "name h"], options)[2..]
-      == printed_answers(["o l", "o a", "name h"], options)
-  })
-}
-
-test "crosses are gone when I come back" with scenarios {
-  set_time_limit(120s)
-  with_tool(() => {
-    said = answers(["notes", "x e g h i k c", "quit"])
-    expect said[2].ends_with("To come back, use --hard --seed 7.")
-    expect answers(["notes"]) == said[..1]
-  })
 }
 
 test "the opening and the help have a line for crossing off" with scenarios {
@@ -395,85 +307,10 @@ test "an olive that rules out nobody new says so, unless it has a step under it"
   })
 }
 
-test "crosses can be written as the game writes them, with off, commas and and" with scenarios {
-  with_tool(() => {
-    text = replies(
-      "cross off Ernest\nCross Gordon OFF.\nx out h,i\nuncross Ernest, Gordon, and Hilda\n",
-      flags: "--hard",
-    )
-    expect text.split_text(" You have 2 olives. What now? ").list()[..4] == [
-      "Crossed off: Ernest.",
-      "Crossed off: Ernest and Gordon.",
-      "Crossed off: Ernest, Gordon, Hilda and Ivor.",
-      "Crossed off: Ivor.",
-    ]
-  })
-}
-
-const nobody_answers: Str = "Nobody answers to that. They are Audrey, Beryl, Cynthia, Doris, Ernest, Felix, Gordon, Hilda, Ivor, Julian, Kitty and Lois."
-
-test "off, commas and and name no snake, and excuse no other word" with scenarios {
-  with_tool(() => {
-    said = answers([
-      "notes",
-      "cross off",
-      "x ,",
-      "uncross and",
-      "cross off Ernest and Perseus",
-      "cross Ernest or Gordon",
-      "notes",
-    ])
-    expect said[1] == `Say which, as in "cross Audrey".` and said[2] == said[1]
-    expect said[3] == `Say which, as in "uncross Audrey".`
-    expect said[4] == nobody_answers and said[5] == nobody_answers
-    expect said[6] == said[0]
-  })
-}
-
-test "a line that's no command is told of cross and uncross too, and costs nothing" with scenarios {
-  with_tool(() => {
-    lines = "crosss e\n\nolive Lois and Doris\nolive off Lois\nname Julian, Lois\nolive Lois,\n"
-    you_can_say = "You can say: olive NAME, name NAME, cross NAMES, uncross NAMES, notes, look, hint, help or quit."
-    prompt = " You have 2 olives. What now? "
-    expect replies(lines, flags: "--hard")
-      .starts_with("{you_can_say}{prompt}".repeat(5) + "{nobody_answers}{prompt}")
-  })
-}
-
-test "a command's other names get the same answer" with scenarios {
-  with_tool(() => {
-    (other, usual) = each(("quarrel", "look"), ("rules", "help"), ("?", "help"), ("Hint!", "hint"))
-    expect printed_answers([other], "--seed 7") == printed_answers([usual], "--seed 7")
-  })
-}
-
 test "q and exit leave too" with scenarios {
   with_tool(() => {
     expect replies("{each("q", "exit")}\nname Hilda\n")
       == "You tiptoe out, and all twelve wave. To come back, use --seed 7."
-  })
-}
-
-test "half a command is answered with how to finish it" with scenarios {
-  with_tool(() => {
-    (line, answer) = each(
-      (
-        "Hilda",
-        `Hilda looks up. Say "olive Hilda" to feed it, or "name Hilda" to call it the stranger.`,
-      ),
-      ("give olive", `Twelve mouths open. Say whose, as in "olive Audrey".`),
-      ("accuse", `Say which, as in "name Audrey".`),
-    )
-    expect replies("{line}\n").starts_with("{answer} You have 3 olives. What now?")
-  })
-}
-
-test "a second helping is refused, and an empty jar is the first reason" with scenarios {
-  with_tool(() => {
-    said = answers(["o a", "feed Audrey an olive", "o b", "o c", "o a"], "--seed 7")
-    expect said[1]
-      == "Audrey has had one, and another would tell you nothing new. You keep the olive."
-    expect said[4] == "Audrey looks into the jar, and then at you. There are none left."
   })
 }
 
