@@ -1,5 +1,7 @@
 import random
+import server/scenarios
 import ./evidence { Report, Tastes }
+import ./player { one_line, play }
 import ./samples { all_figs, breakfast, honey_for_lois }
 import ./skeptic { Skeptic }
 
@@ -39,10 +41,27 @@ test "a needed snake's step says why the other eaters won't do" {
     == "Audrey is attached, or Cynthia couldn't be tasting fish. Beryl ate fish too, but didn't taste Cynthia's olive."
 }
 
+test "the rules and the steps say that a snake's own mouthful doesn't count" with scenarios {
+  rule = "A snake's complaint is never about its own mouthful."
+  expect one_line(play("--seed 7", []).output).count(rule) == 1
+  text = play("--seed 7", ["help", "name Hilda"]).replies
+  expect text.count(rule) == 1
+  expect text.contains("Doris is attached, or Ernest couldn't be tasting onions from a neighbor.")
+}
+
 test "a taste that nobody can give clears all but its taster at once" {
   evidence = breakfast(["fish figs", "fish figs figs", "eggs fish fish", "figs eggs"])
   expect step_for(evidence, [0, 1, 2, 3])
     == "Audrey, Beryl and Doris are attached: Cynthia can't be tasting fish on both sides, so it's the one making things up. Beryl ate fish, but tastes only figs, and Cynthia ate eggs."
+}
+
+// In seed 87, Basil says that it tastes figs. Only Ingrid ate any, and Basil ignores Ingrid's
+// olive.
+test "the ending says so when an olive catches the stranger in a lie" with scenarios {
+  text = play("--seed 87", ["o i", "name b"]).last_answer()
+  expect text.contains(
+    "Cynthia, Enid and Horace are attached: Basil can't be tasting figs, so it's the one making things up. Ingrid ate figs, but had an olive that Basil didn't taste. That leaves only Basil,"
+  )
 }
 
 test "a crowded snake's step says what there's no room for" {
@@ -61,6 +80,13 @@ test "a step tells each dish once, and names together those whom it rules out" {
     == "Audrey is attached, or Cynthia and Doris would both be tasting fish from Beryl, who'd have no side left for its own taste of figs. Ernest ate fish too, but tastes only figs, while Cynthia and Doris ate eggs."
   expect dishes_eaten(Cast.new(15, :plain), honey_for_lois(), [0, 3, 4])
     == "Audrey ate cheese, Daphne ate eggs and Edna ate honey"
+}
+
+test "a step says once what Doris tastes, and rules Doris out for both who need onions"
+    with scenarios {
+  expect play("--seed 7", ["name Hilda"]).replies.contains(
+    "Audrey is attached, or Doris, Ivor and Lois would all be tasting onions from Ernest, who has only two sides. Doris ate onions too, but tastes only cheese and onions, while Ivor ate fish and Lois ate eggs. *"
+  )
 }
 
 test "a host that tastes one food twice isn't crowded by a guest that it can't be tasting" {
