@@ -1,30 +1,19 @@
 #!/usr/bin/env python3
 # Reads endings of the built program, $PROGRAM, a paragraph at a time, as a player who's checking
 # their reasoning would. The model says who could be the stranger at each point.
-import os
 import random
 import re
-import subprocess
 import sys
 from multiprocessing import Pool
 
-from model import neighbors, read_notes, rings
+from model import after_olive, rings, strangers
+from player import INITIALS, cleared_by, names_in, one_line, play, read_notes
 
 SEEDS = range(int(sys.argv[1]) if len(sys.argv) > 1 else 60)
-INITIALS = "abcdefghijkl"
 
 # Few olives rule out a snake that has no step yet. These first olives do, so every way to go on from
 # them is tried.
 HARD_TO_SHOW = [("--seed 505", "e"), ("--seed 905", "k"), ("--seed 1965", "f"), ("--hard --seed 21399", "j")]
-
-
-def play(options, lines):
-    command = [os.environ["PROGRAM"], *options.split()]
-    return subprocess.run(command, input=lines, capture_output=True, text=True, check=True).stdout
-
-
-def names_in(text):
-    return set(re.findall(r"[A-Z]\w+", text))
 
 
 def listed(snakes):
@@ -32,22 +21,14 @@ def listed(snakes):
     return f"{', '.join(others)} and {last}" if others else last
 
 
-def cleared_by(steps):
-    return names_in(" ".join(re.findall(r"\* ([\w, ]+) (?:is|are) attached", steps)))
-
-
 def check_ending(text, snakes, fitting):
     """`fitting` is the rings that fit breakfast."""
-
-    def possible():
-        return {snake for ring in fitting for snake in snakes if snake not in ring}
-
     explanation = re.search(r"HOW IT COULD BE KNOWN(.*)Under the tangle", text, re.S)[1]
-    breakfast, *paragraphs, last = (" ".join(each.split()) for each in explanation.strip().split("\n\n"))
+    breakfast, *paragraphs, last = (one_line(each) for each in explanation.strip().split("\n\n"))
     stepless = snakes - cleared_by(breakfast)
     points = {"breakfast": (fitting, stepless)}
     for paragraph in paragraphs:
-        left = possible()
+        left = strangers(fitting, snakes)
         opening = f"That leaves {'only ' * (len(left) == 1)}{listed(left)}"
         if back := re.search(r"go back to (.*)\.", paragraph):
             assert paragraph.startswith(f"{opening}, and nothing") and stepless == left, paragraph
@@ -60,24 +41,24 @@ def check_ending(text, snakes, fitting):
         olive = re.match(rf"{re.escape(opening)}\. (?:You gave|Had you given) (\w+) an olive,([^.]*)\.(.*)", paragraph)
         assert olive, f"expected {opening!r} and an olive, not {paragraph!r}"
         eater, objectors, steps = olive[1], names_in(olive[2]), olive[3]
-        fitting = [ring for ring in fitting if neighbors(ring, eater) == objectors & set(ring)]
+        fitting = after_olive(fitting, eater, objectors)
         stepless = stepless - cleared_by(steps)
         if cleared_by(steps):
             assert "nobody new" not in steps, paragraph
         else:
-            assert steps == (" * That clears nobody new." if possible() == left else ""), paragraph
+            assert steps == (" * That clears nobody new." if strangers(fitting, snakes) == left else ""), paragraph
         points[f"just after {eater}'s olive"] = fitting, stepless
 
-    [stranger] = possible()
+    [stranger] = strangers(fitting, snakes)
     assert last == f"That leaves only {stranger}, who made up every complaint.", last
     assert stepless == {stranger}, "every other snake should have had a step"
 
 
 def check_morning(options, orders):
-    dishes, tastes = read_notes(play(options, "notes\n"))
+    dishes, tastes = read_notes(play(options, ["notes"]))
     fitting = list(rings(dishes, tastes))
     for eaters in orders:
-        text = play(options, "".join(f"olive {eater}\n" for eater in eaters) + "name a\n")
+        text = play(options, [f"olive {eater}" for eater in eaters] + ["name a"])
         try:
             check_ending(text, set(dishes), fitting)
         except AssertionError as failure:

@@ -1,45 +1,41 @@
 #!/usr/bin/env python3
 # Plays hard mornings with the built program, $PROGRAM.
-import os
 import re
-import subprocess
 from collections import Counter
 from concurrent.futures import ThreadPoolExecutor
 
-EVERY_HINT = "hint\n" * 12
+from player import EVERY_HINT, INITIALS, one_line, play, suggested_eater
 
 
-def play(seed, lines):
+def play_in_time(seed, lines):
     """The opening may take five seconds, and here the whole game has to fit in them."""
-    command = [os.environ["PROGRAM"], "--hard", "--seed", str(seed)]
-    done = subprocess.run(command, input=lines, capture_output=True, text=True, check=True, timeout=5)
-    return " ".join(done.stdout.split())
+    return one_line(play(f"--hard --seed {seed}", lines, timeout=5))
 
 
 def last_advice(seed, lines):
-    return play(seed, lines).rsplit("Medusa whispers", 1)[1]
+    return play_in_time(seed, lines).rsplit("Medusa whispers", 1)[1]
 
 
 def try_every_first_olive(seed):
     lines, eaters = EVERY_HINT, []
-    while advice := re.search(r"Give (\w+) an olive", last_advice(seed, lines)):
-        eaters.append(advice[1])
+    while eater := suggested_eater(last_advice(seed, lines)):
+        eaters.append(eater)
         assert len(eaters) <= 2, seed
-        lines += f"olive {advice[1]}\n{EVERY_HINT}"
+        lines = [*lines, f"olive {eater}", *EVERY_HINT]
 
     stranger = re.search(r"That leaves only (\w+)", last_advice(seed, lines))[1]
-    ending = play(seed, f"{lines}name {stranger}\n")
+    ending = play_in_time(seed, [*lines, f"name {stranger}"])
     assert f"None of your olives was a gamble. You found {stranger}, and" in ending, seed
 
-    for initial in "ABCDEFGHIJKL".replace(eaters[0][0], ""):
-        ending = play(seed, f"olive {initial}\nname {stranger}\n")
+    for initial in INITIALS.upper().replace(eaters[0][0], ""):
+        ending = play_in_time(seed, [f"olive {initial}", f"name {stranger}"])
         assert re.search(rf"Your olive to {initial}\w+ was a gamble\.", ending), seed
         assert f"The only safe one was {eaters[0]}." in ending, seed
 
 
 def survey(seed):
     """Returns where the stranger and the safe snake come in the orders that a player sees."""
-    text = play(seed, f"{EVERY_HINT}name a\n")
+    text = play_in_time(seed, [*EVERY_HINT, "name a"])
     left, safe = re.search(r"That leaves ([^.]*)\. Give (\w+) an olive", text).groups()
     suspects = re.findall(r"[A-Z]\w+", left)
     speakers = re.findall(r'([A-Z]\w+), [a-z -]+: "', text)

@@ -1,12 +1,4 @@
 # A slow, plain model of the puzzle, written from the spec's words, for the scripts here.
-import re
-
-
-def read_notes(text):
-    rows = re.findall(r"^  ([a-z]+) +(\w+) +(\w+) and (\S+)$", text, re.M)
-    dishes = {snake: dish for dish, snake, _, _ in rows}
-    tastes = {snake: [food for food in foods if food != "?"] for _, snake, *foods in rows}
-    return dishes, tastes
 
 
 def rings(dishes, tastes):
@@ -34,3 +26,13 @@ def neighbors(ring, snake):
         return set()
     at = ring.index(snake)
     return {ring[at - 1], ring[(at + 1) % 11]}
+
+
+def after_olive(fitting, eater, objectors):
+    """Keeps the rings in which the real snakes that objected are just the eater's neighbors."""
+    return [ring for ring in fitting if neighbors(ring, eater) == objectors & set(ring)]
+
+
+def strangers(fitting, snakes):
+    """Those whom one of these rings leaves out."""
+    return {snake for ring in fitting for snake in snakes if snake not in ring}

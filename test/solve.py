@@ -1,21 +1,21 @@
 #!/usr/bin/env python3
 # Plays the built program, $PROGRAM, from the quarrel that it prints. The olives go where the hints
 # say, and a search written from the spec's words decides whom to name.
-import os
 import re
-import subprocess
 import sys
 
-from model import neighbors, read_notes, rings
+from model import after_olive, rings, strangers
+from player import one_line, read_notes, start, suggested_eater
 
 SEEDS = range(int(sys.argv[1]) if len(sys.argv) > 1 else 100)
 FOOD = r"\b(?:figs|fish|eggs|honey|cheese|onions)\b"
 
 
 class Morning:
+    """A game in which each answer is read before the next line is typed."""
+
     def __init__(self, seed):
-        command = [os.environ["PROGRAM"], "--seed", str(seed)]
-        self.process = subprocess.Popen(command, stdin=subprocess.PIPE, stdout=subprocess.PIPE, text=True)
+        self.process = start(f"--seed {seed}")
         self.opening = self.listen()
 
     def listen(self):
@@ -42,33 +42,29 @@ def read_quarrel(text):
     return dishes, tastes
 
 
-def play(seed):
+def solve(seed):
     morning = Morning(seed)
     dishes, tastes = read_quarrel(morning.opening)
     assert len(dishes) == 12
     assert read_notes(morning.say("notes")) == (dishes, tastes), "the notes should match the quarrel"
     assert morning.say("look").strip() in morning.opening, "a second look should show the same"
     possible = list(rings(dishes, tastes))
-
-    def strangers():
-        return {snake for ring in possible for snake in dishes if snake not in ring}
-
-    assert len(strangers()) == 6, "breakfast should leave something for the olives to do"
+    assert len(strangers(possible, dishes)) == 6, "breakfast should leave something for the olives to do"
 
     olives = 0
     for _ in range(20):
-        hint = " ".join(morning.say("hint").split())
+        hint = one_line(morning.say("hint"))
         if "That leaves only" in hint:
             break
-        if advice := re.search(r"Give (\w+) an olive", hint):
+        if eater := suggested_eater(hint):
             olives += 1
-            objectors = set(re.findall(r'^  (\w+): "', morning.say(f"olive {advice[1]}"), re.M))
-            possible = [ring for ring in possible if neighbors(ring, advice[1]) == objectors & set(ring)]
+            objectors = set(re.findall(r'^  (\w+): "', morning.say(f"olive {eater}"), re.M))
+            possible = after_olive(possible, eater, objectors)
 
-    assert olives <= 3 and len(strangers()) == 1, "three olives should leave one answer"
-    ending = morning.say(f"name {strangers().pop()}")
+    assert olives <= 3 and len(strangers(possible, dishes)) == 1, "three olives should leave one answer"
+    ending = morning.say(f"name {strangers(possible, dishes).pop()}")
     assert morning.process.wait() == 0
-    assert "you are right" in ending and "enough to be sure" in " ".join(ending.split())
+    assert "you are right" in ending and "enough to be sure" in one_line(ending)
 
     top, bottom = (re.findall(r"\w+", line) for line in ending.splitlines() if "---" in line)
     drawn = top + bottom[::-1]
@@ -78,7 +74,7 @@ def play(seed):
 
 for seed in SEEDS:
     try:
-        play(seed)
+        solve(seed)
     except AssertionError:
         print(f"seed {seed} failed")
         raise
