@@ -6,5 +6,6 @@ limits src/main.stet
   // The seed is no secret from the code that prints, so that code mustn't deal a game of its own.
   only src/main may use src/game.stet
   only src/game may use src/breakfast.serve
-  // A cross may be wrong, so it mustn't reach the game, the reasoning or the ending.
+  // Only these may make or change the player's crosses. This doesn't stop them from passing on who
+  // is crossed off, so it's left to tests that the game and the ending take no notice.
   only src/main, src/hints, src/scenes may use src/crosses.stet

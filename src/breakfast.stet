@@ -56,8 +56,8 @@ pub fn serve(edit rng: Rng, difficulty: Difficulty) -> Evidence {
 fn is_worth_serving(breakfast: Evidence, difficulty: Difficulty) -> Bool {
   claim if result and breakfast.olives.is_empty() { is_fair(breakfast, difficulty) }
 
-  in_doubt = suspects(breakfast)
-  if in_doubt.size != suspect_count or possible_strangers(breakfast) != in_doubt { return false }
+  suspected = suspects(breakfast)
+  if suspected.size != suspect_count or possible_strangers(breakfast) != suspected { return false }
   match difficulty {
     :ordinary => can_settle(breakfast, difficulty.olive_count)
     :hard => {

@@ -1,5 +1,5 @@
-// The player's own list of snakes that have been ruled out. It may be wrong, so it isn't evidence,
-// and the game and its ending are never given it.
+// The snakes that the player has crossed off. A cross may be wrong, so it isn't evidence, and the
+// game and its ending are never given one.
 import ./evidence { Snake, everyone }
 
 pub type Crosses { pub readonly snakes: List<Snake> = [] }

@@ -17,13 +17,13 @@ pub const method: Str = "To clear a snake, suppose that it's the stranger. Then 
 data Step { cleared: List<Snake>, reason: Reason }
 
 // Begins every sentence that says who's left, in a hint or in the ending.
-pub fn that_leaves(cast: Cast, left: [Snake], evidence: Evidence) -> Text {
-  proved require every snake: Snake { left.has(snake) == could_be_stranger(evidence, snake) }
+pub fn that_leaves(cast: Cast, possible: [Snake], evidence: Evidence) -> Text {
+  proved require every snake: Snake { possible.has(snake) == could_be_stranger(evidence, snake) }
 
-  "That leaves {if left.size == 1 { "only " } else { "" }}{cast.list(left)}"
+  "That leaves {if possible.size == 1 { "only " } else { "" }}{cast.list(possible)}"
 }
 
-// Whichever ring is the true one, its stranger stays in doubt. It may not have been on the list to
+// Whichever ring is the true one, its stranger stays uncleared. It may not have been on the list to
 // begin with, if the player crossed it off.
 spec fn spares_the_stranger(before: [Snake], after: [Snake], evidence: Evidence) -> Bool {
   every ring: Ring {
@@ -31,42 +31,46 @@ spec fn spares_the_stranger(before: [Snake], after: [Snake], evidence: Evidence)
   }
 }
 
-// Clears one or more of the snakes in doubt, and says why. Returns none if any of them could be the
-// stranger. Medusa is "I" in a hint, and is named in the ending, so `medusa_has` is "I have" or
+// Clears one or more of the uncleared snakes, and says why. Returns none if any of them could be
+// the stranger. Medusa is "I" in a hint, and is named in the ending, so `medusa_has` is "I have" or
 // "Medusa has".
 pub fn next_step(
   cast: Cast,
   evidence: Evidence,
-  edit in_doubt: List<Snake>,
+  edit uncleared: List<Snake>,
   medusa_has: Str,
 ) -> Text? {
-  claim spares_the_stranger(old in_doubt, in_doubt, evidence)
-  claim every snake in in_doubt { (old in_doubt).has(snake) }
-  claim (result is none) == has_only_possible(old in_doubt, evidence)
-  claim (result is none) == every snake in old in_doubt { in_doubt.has(snake) }
-  claim if result is none { in_doubt == old in_doubt } else { in_doubt.size < (old in_doubt).size }
+  claim spares_the_stranger(old uncleared, uncleared, evidence)
+  claim every snake in uncleared { (old uncleared).has(snake) }
+  claim (result is none) == has_only_possible(old uncleared, evidence)
+  claim (result is none) == every snake in old uncleared { uncleared.has(snake) }
+  claim if result is none {
+    uncleared == old uncleared
+  } else {
+    uncleared.size < (old uncleared).size
+  }
 
-  if checkable_step(cast, evidence, edit in_doubt) is some(step) { return step }
-  cleared = try impossible_among(in_doubt, evidence).first()
-  in_doubt.retain(snake => snake != cleared)
+  if checkable_step(cast, evidence, edit uncleared) is some(step) { return step }
+  cleared = try impossible_among(uncleared, evidence).first()
+  uncleared.retain(snake => snake != cleared)
   name = cast.name(cleared)
   "{name} is attached: {medusa_has} tried every way of laying out the ring without {name}, and none fits."
 }
 
 // Takes the plainest step that the player can check, if there is one.
-pub fn checkable_step(cast: Cast, evidence: Evidence, edit in_doubt: List<Snake>) -> Text? {
-  claim spares_the_stranger(old in_doubt, in_doubt, evidence)
+pub fn checkable_step(cast: Cast, evidence: Evidence, edit uncleared: List<Snake>) -> Text? {
+  claim spares_the_stranger(old uncleared, uncleared, evidence)
   claim if result is none {
-    in_doubt == old in_doubt and has_only_suspects(in_doubt, evidence)
+    uncleared == old uncleared and has_only_suspects(uncleared, evidence)
   } else {
-    in_doubt.size < (old in_doubt).size
+    uncleared.size < (old uncleared).size
   }
 
-  if plain_step(cast, evidence, edit in_doubt) is some(step) { return step }
-  impossible = impossible_among(in_doubt, evidence)
+  if plain_step(cast, evidence, edit uncleared) is some(step) { return step }
+  impossible = impossible_among(uncleared, evidence)
   chain = try impossible.filter_map(snake => find_chain(evidence, snake)).min_by(each => each.size)
   cleared = impossible.filter(snake => clears(chain, evidence, snake))
-  in_doubt.retain(snake => not cleared.has(snake))
+  uncleared.retain(snake => not cleared.has(snake))
   "{attached(cast, cleared)}. {chain_argument(cast, evidence, cleared, chain)}"
 }
 
@@ -75,15 +79,19 @@ fn attached(cast: Cast, cleared: [Snake]) -> Text {
 }
 
 // Takes a step that needs only a sentence or two, if there is one.
-fn plain_step(cast: Cast, evidence: Evidence, edit in_doubt: List<Snake>) -> Text? {
-  claim spares_the_stranger(old in_doubt, in_doubt, evidence)
-  claim if keeps_suspects(old in_doubt, evidence) { keeps_suspects(in_doubt, evidence) }
-  claim every snake in in_doubt { (old in_doubt).has(snake) }
-  claim (result is none) == has_only_suspects(old in_doubt, evidence)
-  claim if result is none { in_doubt == old in_doubt } else { in_doubt.size < (old in_doubt).size }
+fn plain_step(cast: Cast, evidence: Evidence, edit uncleared: List<Snake>) -> Text? {
+  claim spares_the_stranger(old uncleared, uncleared, evidence)
+  claim if keeps_suspects(old uncleared, evidence) { keeps_suspects(uncleared, evidence) }
+  claim every snake in uncleared { (old uncleared).has(snake) }
+  claim (result is none) == has_only_suspects(old uncleared, evidence)
+  claim if result is none {
+    uncleared == old uncleared
+  } else {
+    uncleared.size < (old uncleared).size
+  }
 
-  Step { cleared, reason } = try easiest_step(evidence, in_doubt)
-  in_doubt.retain(snake => not cleared.has(snake))
+  Step { cleared, reason } = try easiest_step(evidence, uncleared)
+  uncleared.retain(snake => not cleared.has(snake))
   subject = attached(cast, cleared)
   match reason {
     :by_olive(olive) => "{subject}: {olive_argument(cast, olive)}"
@@ -93,26 +101,26 @@ fn plain_step(cast: Cast, evidence: Evidence, edit in_doubt: List<Snake>) -> Tex
   }
 }
 
-fn easiest_step(evidence: Evidence, in_doubt: [Snake]) -> Step? {
-  claim (result is none) == has_only_suspects(in_doubt, evidence)
+fn easiest_step(evidence: Evidence, uncleared: [Snake]) -> Step? {
+  claim (result is none) == has_only_suspects(uncleared, evidence)
 
   // The reason that's given is true of every snake that it's given for.
   claim if result is some(step) {
     not step.cleared.is_empty() and every snake in step.cleared {
-      in_doubt.has(snake)
+      uncleared.has(snake)
         and not suspects(evidence).has(snake)
         and reason_applies(evidence, snake, step.reason)
     }
   }
 
   reasons =
-    in_doubt.filter_map(snake => reason_to_clear(evidence, snake).map(reason => (snake, reason)))
+    uncleared.filter_map(snake => reason_to_clear(evidence, snake).map(reason => (snake, reason)))
   prove every pair in reasons {
-    in_doubt.has(pair.0) and reason_to_clear(evidence, pair.0) == pair.1
+    uncleared.has(pair.0) and reason_to_clear(evidence, pair.0) == pair.1
   }
 
-  prove reasons.is_empty() == has_only_suspects(in_doubt, evidence)
-  (first, reason) = try reasons.min_by(((_, each)) => difficulty(evidence, each))
+  prove reasons.is_empty() == has_only_suspects(uncleared, evidence)
+  (first, reason) = try reasons.min_by(((_, each)) => complexity(evidence, each))
   prove reasons.has((first, reason))
 
   // Who would be crowded depends on who's left out, so that argument covers one snake at a time.
@@ -126,8 +134,8 @@ fn easiest_step(evidence: Evidence, in_doubt: [Snake]) -> Step? {
   Step { cleared, reason }
 }
 
-// The easiest steps are told first.
-fn difficulty(evidence: Evidence, reason: Reason) -> Int {
+// Ranks the reasons, so that the easiest steps are told first.
+fn complexity(evidence: Evidence, reason: Reason) -> Int {
   match reason {
     :by_olive(_) => 0
     :caught_lying(_, _) => 1

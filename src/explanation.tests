@@ -7,8 +7,8 @@ import ./skeptic { Skeptic }
 
 // In this cast the snakes are Audrey, Beryl, Cynthia, Doris, Ernest, Felix and so on.
 fn step_for(evidence: Evidence, snakes: [Snake]) -> Text? {
-  var in_doubt = copy snakes
-  plain_step(Cast.new(7, :plain), evidence, edit in_doubt)
+  var uncleared = copy snakes
+  plain_step(Cast.new(7, :plain), evidence, edit uncleared)
 }
 
 fn after_olive(objectors: [Snake]) -> Evidence {
@@ -96,20 +96,20 @@ test "a host that tastes one food twice isn't crowded by a guest that it can't b
 }
 
 test "a chain has a sentence for each link" {
-  var in_doubt: List<Snake> = [5, 7]
-  expect checkable_step(Cast.new(15, :plain), honey_for_lois(), edit in_doubt)
+  var uncleared: List<Snake> = [5, 7]
+  expect checkable_step(Cast.new(15, :plain), honey_for_lois(), edit uncleared)
     == "Hubert is attached. Suppose that it's the stranger. Edna tasted Daphne's olive, and so lies beside it. Edna tasted Irene's olive, and so lies beside it. Edna lies between Daphne and Irene, and so has no side left for Lois. Fergus tastes only figs and cheese, and so can't lie beside Lois. Then Lois couldn't be tasting honey."
-  expect in_doubt == [5]
+  expect uncleared == [5]
 }
 
 test "with no chain, Medusa says that she has tried every ring" {
   // These eight can only lie beside each other, but no one pair of them has to.
   evidence = breakfast(List.filled(4, "eggs fish fish") + List.filled(4, "fish eggs eggs"))
-  var in_doubt: List<Snake> = [11]
-  expect checkable_step(Cast.new(7, :plain), evidence, edit in_doubt) is none
-  expect next_step(Cast.new(7, :plain), evidence, edit in_doubt, "I have")
+  var uncleared: List<Snake> = [11]
+  expect checkable_step(Cast.new(7, :plain), evidence, edit uncleared) is none
+  expect next_step(Cast.new(7, :plain), evidence, edit uncleared, "I have")
     == "Lois is attached: I have tried every way of laying out the ring without Lois, and none fits."
-  expect in_doubt == []
+  expect uncleared == []
 }
 
 // Any breakfast at which the ring tells the truth, whether or not it's a fair one.
@@ -140,12 +140,12 @@ test "every step convinces a skeptic, and names just the snakes that it clears" 
   ring = Ring.of(rng.sample(everyone, 12)) else panic("a shuffle has each snake once")
   var evidence = honest_breakfast(edit rng, ring)
   for eater in rng.sample(everyone, 4) {
-    var in_doubt = copy everyone[..], unnamed = copy everyone[..]
-    while checkable_step(cast, evidence, edit in_doubt) is some(step) {
+    var uncleared = copy everyone[..], unnamed = copy everyone[..]
+    while checkable_step(cast, evidence, edit uncleared) is some(step) {
       cleared = Skeptic { cast, evidence }.check(step)
       expect cleared.all(snake => unnamed.has(snake))
       unnamed.retain(snake => not cleared.has(snake))
-      expect in_doubt == unnamed
+      expect uncleared == unnamed
     }
 
     evidence.olives.push(ring.hear_olive(eater, rng.chance(0.5)))

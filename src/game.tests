@@ -11,40 +11,38 @@ fn could_say(tastes: Tastes, left: Food, right: Food) -> Bool {
   [Tastes.one(left), :one(right), :both(left, right), :both(right, left)].has(tastes)
 }
 
-fn is_truthful_at(evidence: Evidence, chain: [Snake], at: Int) -> Bool {
-  left = chain[(at + 10) % 11]
-  right = chain[(at + 1) % 11]
+fn is_truthful_at(evidence: Evidence, row: [Snake], at: Int) -> Bool {
+  left = row[(at + 10) % 11]
+  right = row[(at + 1) % 11]
   could_say(
-    evidence.reports[chain[at]].tastes,
+    evidence.reports[row[at]].tastes,
     evidence.reports[left].dish,
     evidence.reports[right].dish,
   )
 }
 
-fn grow(evidence: Evidence, edit chain: List<Snake>, edit rings: List<List<Snake>>) {
-  if chain.size >= 3 and not is_truthful_at(evidence, chain, chain.size - 2) { return }
-  if chain.size == 11 {
-    if is_truthful_at(evidence, chain, 0) and is_truthful_at(evidence, chain, 10) {
-      rings.push(chain)
-    }
+fn grow(evidence: Evidence, edit row: List<Snake>, edit rings: List<List<Snake>>) {
+  if row.size >= 3 and not is_truthful_at(evidence, row, row.size - 2) { return }
+  if row.size == 11 {
+    if is_truthful_at(evidence, row, 0) and is_truthful_at(evidence, row, 10) { rings.push(row) }
 
     return
   }
 
   for next in everyone {
     // Starting from the lowest snake saves finding each ring eleven times.
-    if next < chain[0] or chain.has(next) { continue }
-    chain.push(next)
-    grow(evidence, edit chain, edit rings)
-    _ = chain.pop()
+    if next < row[0] or row.has(next) { continue }
+    row.push(next)
+    grow(evidence, edit row, edit rings)
+    _ = row.pop()
   }
 }
 
 fn every_ring(evidence: Evidence) -> List<List<Snake>> {
   var rings = List<List<Snake>>()
   for first in everyone[..2] {
-    var chain: List<Snake> = [first]
-    grow(evidence, edit chain, edit rings)
+    var row: List<Snake> = [first]
+    grow(evidence, edit row, edit rings)
   }
 
   rings

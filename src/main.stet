@@ -76,7 +76,7 @@ fn play(take game: Game, cast: Cast, seed: Int) uses Console, Stdin, files.read 
   var hints = Hints.new(), crosses = Crosses.new()
   var input = io.stdin(), page = opening(game, cast, seed)
   loop {
-    invariant keeps_possible(hints.in_doubt, game.evidence)
+    invariant keeps_possible(hints.uncleared, game.evidence)
 
     page.gap()
     page.line(scenes.prompt(game.olives_left()))

@@ -33,25 +33,25 @@ fn first_sure_eater(evidence: Evidence, olives: Size) -> Snake? {
   }
 
   if olives == 0 { return none }
-  in_doubt = suspects(evidence)
-  eaters = in_doubt + everyone.filter(snake => not in_doubt.has(snake))
+  suspected = suspects(evidence)
+  eaters = suspected + everyone.filter(snake => not suspected.has(snake))
   prove every snake: Snake { eaters.has(snake) }
   for eater in eaters {
-    if is_sure(evidence, eater, in_doubt, olives) { return eater }
+    if is_sure(evidence, eater, suspected, olives) { return eater }
   }
 
   none
 }
 
 // Whether these olives settle the matter, whoever objects, if `eater` gets the first.
-fn is_sure(evidence: Evidence, eater: Snake, in_doubt: [Snake], olives: Size) -> Bool {
-  proved require olives > 0 and in_doubt == suspects(evidence)
+fn is_sure(evidence: Evidence, eater: Snake, suspected: [Snake], olives: Size) -> Bool {
+  proved require olives > 0 and suspected == suspects(evidence)
   decreases (olives, 0)
 
   claim result == is_planned(evidence, eater, olives)
 
   if evidence.has_had_olive(eater) { return false }
-  outcomes = possible_outcomes(evidence, eater, in_doubt)
+  outcomes = possible_outcomes(evidence, eater, suspected)
   for at, olive in outcomes {
     invariant every done in outcomes[..at] { has_plan_after(evidence, done, olives - 1) }
 
@@ -63,9 +63,9 @@ fn is_sure(evidence: Evidence, eater: Snake, in_doubt: [Snake], olives: Size) ->
 
 // Any two snakes that could be the eater's neighbors may object, and any suspect may join in.
 // Silence is left out, since it settles the matter.
-fn possible_outcomes(evidence: Evidence, eater: Snake, in_doubt: [Snake]) -> List<Olive> {
+fn possible_outcomes(evidence: Evidence, eater: Snake, suspected: [Snake]) -> List<Olive> {
   claim every olive: Olive {
-    result.has(olive) == (olive.eater == eater and is_foreseen(evidence, olive, in_doubt))
+    result.has(olive) == (olive.eater == eater and is_foreseen(evidence, olive, suspected))
   }
 
   pairs = possible_neighbors(evidence, eater)
@@ -74,11 +74,11 @@ fn possible_outcomes(evidence: Evidence, eater: Snake, in_doubt: [Snake]) -> Lis
     invariant every olive: Olive {
       outcomes.has(olive)
         == (olive.eater == eater
-          and any pair in pairs[..at] { is_answer_of(olive, pair.0, pair.1, in_doubt) })
+          and any pair in pairs[..at] { is_answer_of(olive, pair.0, pair.1, suspected) })
     }
 
     prove could_flank(evidence, eater, left, right)
-    add_answers(edit outcomes, eater, left, right, in_doubt)
+    add_answers(edit outcomes, eater, left, right, suspected)
   }
 
   outcomes
@@ -114,22 +114,22 @@ fn add_answers(
   eater: Snake,
   left: Snake,
   right: Snake,
-  in_doubt: [Snake],
+  suspected: [Snake],
 ) {
   proved require left < right
 
   claim every olive: Olive {
     outcomes.has(olive)
       == ((old outcomes).has(olive)
-        or (olive.eater == eater and is_answer_of(olive, left, right, in_doubt)))
+        or (olive.eater == eater and is_answer_of(olive, left, right, suspected)))
   }
 
   outcomes.push(Olive { eater, objectors: [left, right] })
-  for at, bluffer in in_doubt {
+  for at, bluffer in suspected {
     invariant every olive: Olive {
       outcomes.has(olive)
         == ((old outcomes).has(olive)
-          or (olive.eater == eater and is_answer_of(olive, left, right, in_doubt[..at])))
+          or (olive.eater == eater and is_answer_of(olive, left, right, suspected[..at])))
     }
 
     if [eater, left, right].has(bluffer) { continue }

@@ -32,11 +32,11 @@ spec fn could_flank(evidence: Evidence, eater: Snake, left: Snake, right: Snake)
     and evidence.tastes(eater).fit_between(evidence.dish(left), evidence.dish(right))
 }
 
-// These two objected to the olive, perhaps with one of the snakes in doubt, and nobody else did.
-spec fn is_answer_of(olive: Olive, left: Snake, right: Snake, in_doubt: [Snake]) -> Bool {
+// These two objected to the olive, perhaps with one of the suspects, and nobody else did.
+spec fn is_answer_of(olive: Olive, left: Snake, right: Snake, suspected: [Snake]) -> Bool {
   match olive.objectors {
     [a, b] => a == left and b == right
-    [a, b, c] => a < b < c and any bluffer in in_doubt {
+    [a, b, c] => a < b < c and any bluffer in suspected {
       bluffer != olive.eater
         and bluffer != left
         and bluffer != right
@@ -48,10 +48,11 @@ spec fn is_answer_of(olive: Olive, left: Snake, right: Snake, in_doubt: [Snake])
   }
 }
 
-spec fn is_foreseen(evidence: Evidence, olive: Olive, in_doubt: [Snake]) -> Bool {
+spec fn is_foreseen(evidence: Evidence, olive: Olive, suspected: [Snake]) -> Bool {
   any left: Snake {
     any right: Snake {
-      could_flank(evidence, olive.eater, left, right) and is_answer_of(olive, left, right, in_doubt)
+      could_flank(evidence, olive.eater, left, right)
+        and is_answer_of(olive, left, right, suspected)
     }
   }
 }
@@ -162,12 +163,12 @@ proof fn answer_has_shape(
   low: Snake,
   high: Snake,
   stranger: Snake,
-  in_doubt: [Snake],
+  suspected: [Snake],
 ) {
   require low < high, olive.objectors.has(low), olive.objectors.has(high)
   require every snake in olive.objectors { snake == low or snake == high or snake == stranger }
   require olive.objectors.strictly_sorted((a, b) => a < b)
-  require in_doubt.has(stranger), stranger != olive.eater
+  require suspected.has(stranger), stranger != olive.eater
 
-  claim is_answer_of(olive, low, high, in_doubt)
+  claim is_answer_of(olive, low, high, suspected)
 }

@@ -89,7 +89,7 @@ pub spec fn reason_applies(evidence: Evidence, suspect: Snake, reason: Reason) -
   }
 }
 
-// Returns the plainest reason why `suspect` has to be attached, or none if it's still in doubt.
+// Returns the plainest reason why `suspect` has to be attached, or none if no short step shows it.
 pub fn reason_to_clear(evidence: Evidence, suspect: Snake) -> Reason? {
   // Whichever ring is the true one, its stranger is never cleared.
   claim every ring: Ring {
@@ -142,6 +142,8 @@ fn lie_or_need(evidence: Evidence, suspect: Snake, taster: Snake, food: Food) ->
   :needed_by(taster, food)
 }
 
+// Those whom no short step clears. The stranger is always among them, but so may be a snake that a
+// chain or a search of every ring would rule out. `possible_strangers` in search is the exact list.
 pub fn suspects(evidence: Evidence) -> List<Snake> {
   claim every ring: Ring {
     if is_honest(ring, evidence) { result.has(ring.stranger()) }
@@ -152,12 +154,12 @@ pub fn suspects(evidence: Evidence) -> List<Snake> {
   everyone.filter(snake => reason_to_clear(evidence, snake) is none)
 }
 
-// No suspect has been crossed off this list, so the stranger is still on it.
-pub spec fn keeps_suspects(in_doubt: [Snake], evidence: Evidence) -> Bool {
-  every snake in suspects(evidence) { in_doubt.has(snake) }
+// Every suspect is on this list, so the stranger is too.
+pub spec fn keeps_suspects(snakes: [Snake], evidence: Evidence) -> Bool {
+  every snake in suspects(evidence) { snakes.has(snake) }
 }
 
-// Everyone else has been crossed off.
-pub spec fn has_only_suspects(in_doubt: [Snake], evidence: Evidence) -> Bool {
-  every snake in in_doubt { suspects(evidence).has(snake) }
+// Everyone on this list is a suspect.
+pub spec fn has_only_suspects(snakes: [Snake], evidence: Evidence) -> Bool {
+  every snake in snakes { suspects(evidence).has(snake) }
 }

@@ -101,16 +101,16 @@ pub spec fn could_be_stranger(evidence: Evidence, snake: Snake) -> Bool {
   any ring: Ring { ring.stranger() == snake and is_honest(ring, evidence) }
 }
 
-// Nobody who could be the stranger has been crossed off this list.
-pub spec fn keeps_possible(in_doubt: [Snake], evidence: Evidence) -> Bool {
+// Everyone who could be the stranger is on this list.
+pub spec fn keeps_possible(snakes: [Snake], evidence: Evidence) -> Bool {
   every ring: Ring {
-    if is_honest(ring, evidence) { in_doubt.has(ring.stranger()) }
+    if is_honest(ring, evidence) { snakes.has(ring.stranger()) }
   }
 }
 
-// Everyone else has been crossed off.
-pub spec fn has_only_possible(in_doubt: [Snake], evidence: Evidence) -> Bool {
-  every snake in in_doubt { could_be_stranger(evidence, snake) }
+// Everyone on this list could be the stranger.
+pub spec fn has_only_possible(snakes: [Snake], evidence: Evidence) -> Bool {
+  every snake in snakes { could_be_stranger(evidence, snake) }
 }
 
 // This ring could answer an olive so, with or without a bluff. The objectors are in order, and the

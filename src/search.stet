@@ -17,8 +17,8 @@ pub fn ring_without(evidence: Evidence, stranger: Snake, snakes: [Snake]) -> Rin
   claim (result is not none) == could_be_stranger(evidence, stranger)
 
   members = snakes.filter(snake => snake != stranger)
-  var chain: List<Snake> = [members[0]]
-  close_chain(evidence, members, stranger, edit chain)
+  var row: List<Snake> = [members[0]]
+  close_row(evidence, members, stranger, edit row)
 }
 
 // Everyone who could be the stranger, however clever the player is.
@@ -28,13 +28,13 @@ pub fn possible_strangers(evidence: Evidence) -> List<Snake> {
   suspects(evidence).filter(snake => ring_without(evidence, snake, everyone) is not none)
 }
 
-pub fn impossible_among(in_doubt: [Snake], evidence: Evidence) -> List<Snake> {
+pub fn impossible_among(snakes: [Snake], evidence: Evidence) -> List<Snake> {
   claim every snake: Snake {
-    result.has(snake) == (in_doubt.has(snake) and not could_be_stranger(evidence, snake))
+    result.has(snake) == (snakes.has(snake) and not could_be_stranger(evidence, snake))
   }
 
   possible = possible_strangers(evidence)
-  in_doubt.filter(snake => not possible.has(snake))
+  snakes.filter(snake => not possible.has(snake))
 }
 
 // Every ring that fits the evidence, once in each direction. A breakfast that's served leaves a few
@@ -45,10 +45,10 @@ pub fn rings_that_fit(evidence: Evidence) -> List<Ring> {
   claim are_all_that_fit(result, evidence)
 
   var rings = List<Ring>()
-  in_doubt = suspects(evidence)
-  for at, stranger in in_doubt {
+  suspected = suspects(evidence)
+  for at, stranger in suspected {
     invariant every ring: Ring {
-      if is_honest(ring, evidence) and in_doubt[..at].has(ring.stranger()) {
+      if is_honest(ring, evidence) and suspected[..at].has(ring.stranger()) {
         has_alike(rings, ring)
       }
     }
@@ -59,12 +59,12 @@ pub fn rings_that_fit(evidence: Evidence) -> List<Ring> {
   rings
 }
 
-// Adds the rings that begin with this chain.
-fn add_rings(edit rings: List<Ring>, evidence: Evidence, stranger: Snake, chain: [Snake]) {
-  proved require 1 <= chain.size <= ring_size
-  proved require chain.all_distinct(snake => snake) and not chain.has(stranger)
+// Adds the rings that begin with this row.
+fn add_rings(edit rings: List<Ring>, evidence: Evidence, stranger: Snake, row: [Snake]) {
+  proved require 1 <= row.size <= ring_size
+  proved require row.all_distinct(snake => snake) and not row.has(stranger)
   proved require every ring in rings { is_honest(ring, evidence) }
-  decreases ring_size - chain.size
+  decreases ring_size - row.size
 
   claim every ring in rings { is_honest(ring, evidence) }
   claim every ring: Ring {
@@ -72,19 +72,19 @@ fn add_rings(edit rings: List<Ring>, evidence: Evidence, stranger: Snake, chain:
   }
 
   claim every ring: Ring {
-    if ring.stranger() == stranger and is_honest(ring, evidence) and runs_along(ring, chain) {
+    if ring.stranger() == stranger and is_honest(ring, evidence) and runs_along(ring, row) {
       has_alike(rings, ring)
     }
   }
 
-  if chain.size == ring_size {
-    ring = Ring.of(chain + [stranger]) else panic("the chain has each member once")
+  if row.size == ring_size {
+    ring = Ring.of(row + [stranger]) else panic("the row has each member once")
     prove every other: Ring {
-      if other.stranger() == stranger and is_honest(other, evidence) and runs_along(other, chain) {
+      if other.stranger() == stranger and is_honest(other, evidence) and runs_along(other, row) {
         is_honest(ring, evidence) and are_alike(other, ring)
       }
     } by {
-      turning_keeps_honesty(other, ring, evidence, chain)
+      turning_keeps_honesty(other, ring, evidence, row)
     }
 
     if explains(ring, evidence) { rings.push(ring) }
@@ -93,81 +93,81 @@ fn add_rings(edit rings: List<Ring>, evidence: Evidence, stranger: Snake, chain:
 
   for at, next in everyone {
     invariant every ring: Ring {
-      if ring.stranger() == stranger and is_honest(ring, evidence) and runs_along(ring, chain) {
-        has_alike(rings, ring) or not everyone[..at].has(ring.walk(chain[0], chain.size))
+      if ring.stranger() == stranger and is_honest(ring, evidence) and runs_along(ring, row) {
+        has_alike(rings, ring) or not everyone[..at].has(ring.walk(row[0], row.size))
       }
     }
 
-    if next != stranger and can_extend(evidence, chain, next) {
-      add_rings(edit rings, evidence, stranger, chain + [next])
+    if next != stranger and can_extend(evidence, row, next) {
+      add_rings(edit rings, evidence, stranger, row + [next])
     }
   }
 }
 
-fn close_chain(
+fn close_row(
   evidence: Evidence,
   members: [Snake],
   stranger: Snake,
-  edit chain: List<Snake>,
+  edit row: List<Snake>,
 ) -> Ring? {
   proved require every snake: Snake { members.has(snake) == (snake != stranger) }
-  proved require 1 <= chain.size <= ring_size
-  proved require chain.all_distinct(snake => snake) and not chain.has(stranger)
-  decreases ring_size - chain.size
+  proved require 1 <= row.size <= ring_size
+  proved require row.all_distinct(snake => snake) and not row.has(stranger)
+  decreases ring_size - row.size
 
-  // A failed search leaves the chain as it was, and has ruled out every ring that begins with it.
+  // A failed search leaves the row as it was, and has ruled out every ring that begins with it.
   claim if result is some(ring) {
     ring.stranger() == stranger and is_honest(ring, evidence)
   } else {
-    chain == old chain and is_dead_end(evidence, stranger, old chain)
+    row == old row and is_dead_end(evidence, stranger, old row)
   }
 
-  if chain.size == ring_size {
-    ring = Ring.of(chain + [stranger]) else panic("the chain has each member once")
+  if row.size == ring_size {
+    ring = Ring.of(row + [stranger]) else panic("the row has each member once")
     prove every other: Ring {
-      if other.stranger() == stranger and is_honest(other, evidence) and runs_along(other, chain) {
+      if other.stranger() == stranger and is_honest(other, evidence) and runs_along(other, row) {
         is_honest(ring, evidence)
       }
     } by {
-      turning_keeps_honesty(other, ring, evidence, chain)
+      turning_keeps_honesty(other, ring, evidence, row)
     }
 
     return if explains(ring, evidence) { ring } else { none }
   }
 
   for at, next in members {
-    invariant chain == old chain
+    invariant row == old row
     invariant every ring: Ring {
-      if ring.stranger() == stranger and is_honest(ring, evidence) and runs_along(ring, chain) {
-        not members[..at].has(ring.walk(chain[0], chain.size))
+      if ring.stranger() == stranger and is_honest(ring, evidence) and runs_along(ring, row) {
+        not members[..at].has(ring.walk(row[0], row.size))
       }
     }
 
-    if not can_extend(evidence, chain, next) { continue }
-    chain.push(next)
-    if close_chain(evidence, members, stranger, edit chain) is some(ring) { return ring }
-    _ = chain.pop()
+    if not can_extend(evidence, row, next) { continue }
+    row.push(next)
+    if close_row(evidence, members, stranger, edit row) is some(ring) { return ring }
+    _ = row.pop()
   }
 
   none
 }
 
-fn can_extend(evidence: Evidence, chain: [Snake], next: Snake) -> Bool {
+fn can_extend(evidence: Evidence, row: [Snake], next: Snake) -> Bool {
   // It never cuts off a ring that fits the evidence.
   claim every ring: Ring {
     if is_honest(ring, evidence)
-        and runs_along(ring, chain)
-        and chain.size < ring_size
-        and next == ring.walk(chain[0], chain.size) {
+        and runs_along(ring, row)
+        and row.size < ring_size
+        and next == ring.walk(row[0], row.size) {
       result
     }
   } by {
-    next_fits(ring, evidence, chain)
+    next_fits(ring, evidence, row)
   }
 
-  last = chain[chain.size - 1]
-  if chain.has(next) or not could_be_neighbors(evidence, last, next) { return false }
-  before = chain.get(chain.size - 2) else return true
+  last = row[row.size - 1]
+  if row.has(next) or not could_be_neighbors(evidence, last, next) { return false }
+  before = row.get(row.size - 2) else return true
   evidence.tastes(last).fit_between(evidence.dish(before), evidence.dish(next))
 }
 

@@ -19,33 +19,33 @@ pub spec fn are_alike(one: Ring, other: Ring) -> Bool {
   }
 }
 
-// The chain goes rightward around this ring, from any of its members.
-spec fn runs_along(ring: Ring, chain: [Snake]) -> Bool {
-  chain.size > 0
-    and chain[0] != ring.stranger()
-    and every at, snake in chain { snake == ring.walk(chain[0], at) }
+// The row goes rightward around this ring, from any of its members.
+spec fn runs_along(ring: Ring, row: [Snake]) -> Bool {
+  row.size > 0
+    and row[0] != ring.stranger()
+    and every at, snake in row { snake == ring.walk(row[0], at) }
 }
 
-spec fn is_dead_end(evidence: Evidence, stranger: Snake, chain: [Snake]) -> Bool {
+spec fn is_dead_end(evidence: Evidence, stranger: Snake, row: [Snake]) -> Bool {
   every ring: Ring {
-    not (ring.stranger() == stranger and is_honest(ring, evidence) and runs_along(ring, chain))
+    not (ring.stranger() == stranger and is_honest(ring, evidence) and runs_along(ring, row))
   }
 }
 
-proof fn next_fits(ring: Ring, evidence: Evidence, chain: [Snake]) {
-  require is_honest(ring, evidence), runs_along(ring, chain), chain.size < ring_size
+proof fn next_fits(ring: Ring, evidence: Evidence, row: [Snake]) {
+  require is_honest(ring, evidence), runs_along(ring, row), row.size < ring_size
 
-  spec next = ring.walk(chain[0], chain.size)
-  spec last = chain[chain.size - 1]
-  claim not chain.has(next) and could_be_neighbors(evidence, last, next)
-  claim if chain.size >= 2 {
-    evidence.tastes(last).fit_between(evidence.dish(chain[chain.size - 2]), evidence.dish(next))
+  spec next = ring.walk(row[0], row.size)
+  spec last = row[row.size - 1]
+  claim not row.has(next) and could_be_neighbors(evidence, last, next)
+  claim if row.size >= 2 {
+    evidence.tastes(last).fit_between(evidence.dish(row[row.size - 2]), evidence.dish(next))
   }
 }
 
-proof fn turning_keeps_honesty(ring: Ring, turned: Ring, evidence: Evidence, chain: [Snake]) {
-  require is_honest(ring, evidence), runs_along(ring, chain)
-  require turned.members() == chain, turned.stranger() == ring.stranger()
+proof fn turning_keeps_honesty(ring: Ring, turned: Ring, evidence: Evidence, row: [Snake]) {
+  require is_honest(ring, evidence), runs_along(ring, row)
+  require turned.members() == row, turned.stranger() == ring.stranger()
 
   claim is_honest(turned, evidence) and are_alike(ring, turned)
 

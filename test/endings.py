@@ -25,33 +25,33 @@ def check_ending(text, snakes, fitting):
     """`fitting` is the rings that fit breakfast."""
     explanation = re.search(r"HOW IT COULD BE KNOWN(.*)Under the tangle", text, re.S)[1]
     breakfast, *paragraphs, last = (one_line(each) for each in explanation.strip().split("\n\n"))
-    stepless = snakes - cleared_by(breakfast)
-    points = {"breakfast": (fitting, stepless)}
+    uncleared = snakes - cleared_by(breakfast)
+    points = {"breakfast": (fitting, uncleared)}
     for paragraph in paragraphs:
         left = strangers(fitting, snakes)
         opening = f"That leaves {'only ' * (len(left) == 1)}{listed(left)}"
         if back := re.search(r"go back to (.*)\.", paragraph):
-            assert paragraph.startswith(f"{opening}, and nothing") and stepless == left, paragraph
-            fitting, stepless = points[back[1]]
+            assert paragraph.startswith(f"{opening}, and nothing") and uncleared == left, paragraph
+            fitting, uncleared = points[back[1]]
             continue
 
-        if waiting := stepless - left:
+        if waiting := uncleared - left:
             verb = "is" if len(waiting) == 1 else "are"
             opening += f". {listed(waiting)} {verb} ruled out too, but that's hard to show yet"
         olive = re.match(rf"{re.escape(opening)}\. (?:You gave|Had you given) (\w+) an olive,([^.]*)\.(.*)", paragraph)
         assert olive, f"expected {opening!r} and an olive, not {paragraph!r}"
         eater, objectors, steps = olive[1], names_in(olive[2]), olive[3]
         fitting = after_olive(fitting, eater, objectors)
-        stepless = stepless - cleared_by(steps)
+        uncleared = uncleared - cleared_by(steps)
         if cleared_by(steps):
             assert "nobody new" not in steps, paragraph
         else:
             assert steps == (" * That clears nobody new." if strangers(fitting, snakes) == left else ""), paragraph
-        points[f"just after {eater}'s olive"] = fitting, stepless
+        points[f"just after {eater}'s olive"] = fitting, uncleared
 
     [stranger] = strangers(fitting, snakes)
     assert last == f"That leaves only {stranger}, who made up every complaint.", last
-    assert stepless == {stranger}, "every other snake should have had a step"
+    assert uncleared == {stranger}, "every other snake should have had a step"
 
 
 def check_morning(options, orders):

@@ -8,14 +8,14 @@ def rings(dishes, tastes):
         sides = [dishes[left], dishes[right]]
         return all(tastes[snake].count(food) <= sides.count(food) for food in tastes[snake])
 
-    def grow(chain):
-        if len(chain) == 11:
-            if is_truthful(*chain[-2:], chain[0]) and is_truthful(chain[-1], *chain[:2]):
-                yield chain
+    def grow(row):
+        if len(row) == 11:
+            if is_truthful(*row[-2:], row[0]) and is_truthful(row[-1], *row[:2]):
+                yield row
             return
         for snake in dishes:
-            if snake > chain[0] and snake not in chain and (len(chain) < 2 or is_truthful(*chain[-2:], snake)):
-                yield from grow(chain + [snake])
+            if snake > row[0] and snake not in row and (len(row) < 2 or is_truthful(*row[-2:], snake)):
+                yield from grow(row + [snake])
 
     for first in sorted(dishes)[:2]:
         yield from grow([first])
