@@ -6,6 +6,10 @@ import ./evidence { Evidence, Olive, Snake, everyone }
 import ./reasoning { could_be_neighbors, suspects }
 import ./ring { Ring, could_be_stranger, is_honest, is_honest_about, ring_size }
 
+// One ring is enough to hide behind a breakfast or to keep a snake on the list, and is far quicker
+// to find. Judging an olive takes them all.
+type Wanted = first | all
+
 // Returns a ring in which nobody but `stranger` has lied, or none if there isn't one. If there are
 // several, the order of `snakes`, which lists them all, decides which is found.
 pub fn ring_without(evidence: Evidence, stranger: Snake, snakes: [Snake]) -> Ring? {
@@ -16,9 +20,9 @@ pub fn ring_without(evidence: Evidence, stranger: Snake, snakes: [Snake]) -> Rin
   claim if result is some(ring) { ring.stranger() == stranger and is_honest(ring, evidence) }
   claim (result is not none) == could_be_stranger(evidence, stranger)
 
-  members = snakes.filter(snake => snake != stranger)
-  var row: List<Snake> = [members[0]]
-  close_row(evidence, members, stranger, edit row)
+  var rings = List<Ring>()
+  add_rings_without(edit rings, evidence, stranger, snakes, :first)
+  rings.pop()
 }
 
 // Everyone who could be the stranger, however clever the player is.
@@ -53,25 +57,50 @@ pub fn rings_that_fit(evidence: Evidence) -> List<Ring> {
       }
     }
 
-    add_rings(edit rings, evidence, stranger, [if stranger == 0 { 1 } else { 0 }])
+    add_rings_without(edit rings, evidence, stranger, everyone, :all)
   }
 
   rings
 }
 
-// Adds the rings that begin with this row.
-fn add_rings(edit rings: List<Ring>, evidence: Evidence, stranger: Snake, row: [Snake]) {
-  proved require 1 <= row.size <= ring_size
-  proved require row.all_distinct(snake => snake) and not row.has(stranger)
-  proved require every ring in rings { is_honest(ring, evidence) }
-  decreases ring_size - row.size
+fn add_rings_without(
+  edit rings: List<Ring>,
+  evidence: Evidence,
+  stranger: Snake,
+  snakes: [Snake],
+  wanted: Wanted,
+) {
+  proved require every snake: Snake { snakes.has(snake) }
 
-  claim every ring in rings { is_honest(ring, evidence) }
-  claim every ring: Ring {
-    if has_alike(old rings, ring) { has_alike(rings, ring) }
+  claim adds_only_fitting(old rings, rings, evidence, stranger)
+  claim has_enough(rings, wanted) or every ring: Ring {
+    if ring.stranger() == stranger and is_honest(ring, evidence) { has_alike(rings, ring) }
   }
 
-  claim every ring: Ring {
+  // A ring has no first snake, so starting from just one member misses none.
+  members = snakes.filter(snake => snake != stranger)
+  var row: List<Snake> = [members[0]]
+  close_row(edit rings, evidence, stranger, members, edit row, wanted)
+}
+
+// Adds the rings that begin with this row, trying the members in the order given. Which ring a seed
+// hides depends on that order.
+fn close_row(
+  edit rings: List<Ring>,
+  evidence: Evidence,
+  stranger: Snake,
+  members: [Snake],
+  edit row: List<Snake>,
+  wanted: Wanted,
+) {
+  proved require every snake: Snake { members.has(snake) == (snake != stranger) }
+  proved require 1 <= row.size <= ring_size
+  proved require row.all_distinct(snake => snake) and not row.has(stranger)
+  decreases ring_size - row.size
+
+  claim row == old row
+  claim adds_only_fitting(old rings, rings, evidence, stranger)
+  claim has_enough(rings, wanted) or every ring: Ring {
     if ring.stranger() == stranger and is_honest(ring, evidence) and runs_along(ring, row) {
       has_alike(rings, ring)
     }
@@ -91,66 +120,24 @@ fn add_rings(edit rings: List<Ring>, evidence: Evidence, stranger: Snake, row: [
     return
   }
 
-  for at, next in everyone {
-    invariant every ring: Ring {
-      if ring.stranger() == stranger and is_honest(ring, evidence) and runs_along(ring, row) {
-        has_alike(rings, ring) or not everyone[..at].has(ring.walk(row[0], row.size))
-      }
-    }
-
-    if next != stranger and can_extend(evidence, row, next) {
-      add_rings(edit rings, evidence, stranger, row + [next])
-    }
-  }
-}
-
-fn close_row(
-  evidence: Evidence,
-  members: [Snake],
-  stranger: Snake,
-  edit row: List<Snake>,
-) -> Ring? {
-  proved require every snake: Snake { members.has(snake) == (snake != stranger) }
-  proved require 1 <= row.size <= ring_size
-  proved require row.all_distinct(snake => snake) and not row.has(stranger)
-  decreases ring_size - row.size
-
-  // A failed search leaves the row as it was, and has ruled out every ring that begins with it.
-  claim if result is some(ring) {
-    ring.stranger() == stranger and is_honest(ring, evidence)
-  } else {
-    row == old row and is_dead_end(evidence, stranger, old row)
-  }
-
-  if row.size == ring_size {
-    ring = Ring.of(row + [stranger]) else panic("the row has each member once")
-    prove every other: Ring {
-      if other.stranger() == stranger and is_honest(other, evidence) and runs_along(other, row) {
-        is_honest(ring, evidence)
-      }
-    } by {
-      turning_keeps_honesty(other, ring, evidence, row)
-    }
-
-    return if explains(ring, evidence) { ring } else { none }
-  }
-
   for at, next in members {
     invariant row == old row
+    invariant adds_only_fitting(old rings, rings, evidence, stranger)
     invariant every ring: Ring {
       if ring.stranger() == stranger and is_honest(ring, evidence) and runs_along(ring, row) {
-        not members[..at].has(ring.walk(row[0], row.size))
+        has_alike(rings, ring) or not members[..at].has(ring.walk(row[0], row.size))
       }
     }
 
     if not can_extend(evidence, row, next) { continue }
     row.push(next)
-    if close_row(evidence, members, stranger, edit row) is some(ring) { return ring }
+    close_row(edit rings, evidence, stranger, members, edit row, wanted)
     _ = row.pop()
+    if has_enough(rings, wanted) { return }
   }
-
-  none
 }
+
+fn has_enough(rings: [Ring], wanted: Wanted) -> Bool { wanted is :first and not rings.is_empty() }
 
 fn can_extend(evidence: Evidence, row: [Snake], next: Snake) -> Bool {
   // It never cuts off a ring that fits the evidence.

@@ -26,9 +26,15 @@ spec fn runs_along(ring: Ring, row: [Snake]) -> Bool {
     and every at, snake in row { snake == ring.walk(row[0], at) }
 }
 
-spec fn is_dead_end(evidence: Evidence, stranger: Snake, row: [Snake]) -> Bool {
-  every ring: Ring {
-    not (ring.stranger() == stranger and is_honest(ring, evidence) and runs_along(ring, row))
+// No ring has been lost, and each new one fits the evidence and leaves this stranger out.
+spec fn adds_only_fitting(
+  before: [Ring],
+  after: [Ring],
+  evidence: Evidence,
+  stranger: Snake,
+) -> Bool {
+  every ring in before { after.has(ring) } and every ring in after {
+    before.has(ring) or (ring.stranger() == stranger and is_honest(ring, evidence))
   }
 }
 
