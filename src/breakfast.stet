@@ -1,7 +1,7 @@
 // Makes up a breakfast that's worth solving. It doesn't say who the stranger is.
 import random { Rng }
 import ./evidence { Evidence, Food, Report, Snake, Tastes, everyone, snake_count }
-import ./plan { can_settle, has_plan }
+import ./ordinary_filter/filter { has_plan, passes_filter }
 import ./reasoning { suspects }
 import ./ring { could_be_stranger, ring_size }
 import ./safety { is_safe, is_solvable, safe_eaters }
@@ -59,7 +59,7 @@ fn is_worth_serving(breakfast: Evidence, difficulty: Difficulty) -> Bool {
   suspected = suspects(breakfast)
   if suspected.size != suspect_count or possible_strangers(breakfast) != suspected { return false }
   match difficulty {
-    :ordinary => can_settle(breakfast, difficulty.olive_count)
+    :ordinary => passes_filter(breakfast, difficulty.olive_count)
     :hard => {
       [only] = safe_eaters(breakfast, difficulty.olive_count)[..] else return false
       prove every eater: Snake {

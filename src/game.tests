@@ -80,8 +80,8 @@ fn is_safe_in_model(rings: [List<Snake>], eater: Snake, olives_after: Int) -> Bo
   })
 }
 
-// Follows the plan in all these rings, with the stranger both bluffing and keeping quiet at each
-// olive.
+// Follows Medusa's olives in all these rings, with the stranger both bluffing and keeping quiet at
+// each olive.
 fn always_finds_stranger(evidence: Evidence, rings: [List<Snake>], olives: Size) -> Bool {
   if possible_strangers(evidence) is [last] { return rings.all(ring => left_out_of(ring) == last) }
   eater = best_eater(evidence, olives) else return false

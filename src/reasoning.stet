@@ -1,8 +1,7 @@
 // The steps of reasoning that a player can take. Each supposes that one snake is the stranger, so
 // that all the others tell the truth, and finds something that couldn't then be so.
-part soundness, progress
+part soundness
 
-import ./counting { stricter_keeps_fewer }
 import ./evidence { Evidence, Food, Olive, Snake, everyone }
 import ./ring {
   Ring, has_two_neighbors, is_honest, is_honest_about, nobody_tastes_the_stranger,
@@ -38,7 +37,7 @@ pub fn could_supply(evidence: Evidence, eater: Snake, food: Food, taster: Snake)
   evidence.dish(eater) == food and could_be_neighbors(evidence, taster, eater)
 }
 
-fn is_cleared_by(olive: Olive, suspect: Snake) -> Bool {
+pub fn is_cleared_by(olive: Olive, suspect: Snake) -> Bool {
   real_objectors = everyone.count(snake => snake != suspect and olive.objectors.has(snake))
   real_objectors != if olive.eater == suspect { 0 } else { 2 }
 }
@@ -48,14 +47,14 @@ fn is_made_up(evidence: Evidence, taster: Snake, food: Food) -> Bool {
   sides > 0 and everyone.count(eater => could_supply(evidence, eater, food, taster)) < sides
 }
 
-fn is_needed(evidence: Evidence, suspect: Snake, taster: Snake, food: Food) -> Bool {
+pub fn is_needed(evidence: Evidence, suspect: Snake, taster: Snake, food: Food) -> Bool {
   sides = evidence.tastes(taster).sides_with(food)
   if taster == suspect or sides == 0 { return false }
   everyone.count(eater => eater != suspect and could_supply(evidence, eater, food, taster)) < sides
 }
 
 // Whether `guest` has to lie beside `host` to get one of its tastes, if `suspect` is the stranger.
-fn depends_on(evidence: Evidence, guest: Snake, host: Snake, suspect: Snake) -> Bool {
+pub fn depends_on(evidence: Evidence, guest: Snake, host: Snake, suspect: Snake) -> Bool {
   food = evidence.dish(host)
   guest != suspect
     and evidence.tastes(guest).sides_with(food) > 0
@@ -68,7 +67,7 @@ pub fn dependents(evidence: Evidence, host: Snake, suspect: Snake) -> List<Snake
   everyone.filter(guest => depends_on(evidence, guest, host, suspect))
 }
 
-fn would_crowd(evidence: Evidence, suspect: Snake, host: Snake) -> Bool {
+pub fn would_crowd(evidence: Evidence, suspect: Snake, host: Snake) -> Bool {
   if host == suspect or evidence.dish(host) != evidence.dish(suspect) { return false }
   match dependents(evidence, host, suspect) {
     [] | [_] => false

@@ -1,7 +1,7 @@
 // The proof that no step of reasoning ever clears the stranger.
 part of reasoning
 
-spec fn no_reason_applies(evidence: Evidence, suspect: Snake) -> Bool {
+pub spec fn no_reason_applies(evidence: Evidence, suspect: Snake) -> Bool {
   every olive in evidence.olives { not is_cleared_by(olive, suspect) }
     and every taster: Snake {
       every food: Food { not is_needed(evidence, suspect, taster, food) }

@@ -1,13 +1,14 @@
-// The proof that the plan needs no luck.
-part of plan
+// The proof that a breakfast which passes the filter can be solved without luck.
+part of filter
 
+// What the filter tests. A plan is a way to spend the olives that short steps alone can finish.
 pub spec fn has_plan(evidence: Evidence, olives: Int) -> Bool {
   decreases (max(olives, 0), 1)
 
   suspects(evidence).size <= olives + 1 or any eater: Snake { is_planned(evidence, eater, olives) }
 }
 
-pub spec fn is_planned(evidence: Evidence, eater: Snake, olives: Int) -> Bool {
+spec fn is_planned(evidence: Evidence, eater: Snake, olives: Int) -> Bool {
   decreases (max(olives, 0), 0)
 
   olives > 0 and not evidence.has_had_olive(eater) and every olive: Olive {

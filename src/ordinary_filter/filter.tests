@@ -1,17 +1,17 @@
-import ./samples { all_figs, twins }
+import ../samples { all_figs, twins }
 
 test "two suspects take one olive, which goes to one of them" {
-  expect not can_settle(twins(), 0)
-  expect can_settle(twins(), 1)
-  expect first_sure_eater(twins(), 1) == 10
+  expect not passes_filter(twins(), 0)
+  expect passes_filter(twins(), 1)
+  expect every_outcome_passes(twins(), 10, [10, 11], 1)
 }
 
-test "three olives can't be sure of twelve suspects" { expect not can_settle(all_figs(), 3) }
+test "three olives can't be sure of twelve suspects" { expect not passes_filter(all_figs(), 3) }
 
 test "one olive can't be sure of three suspects who could lie anywhere" {
   evidence = all_figs().with_olive(Olive { eater: 3, objectors: [0, 7, 9] })
-  expect first_sure_eater(evidence, 1) is none
-  expect first_sure_eater(evidence, 2) == 0
+  expect not passes_filter(evidence, 1)
+  expect every_outcome_passes(evidence, 0, [0, 7, 9], 2)
 }
 
 test "the outcomes allow for a bluff" {

@@ -1,8 +1,9 @@
-// The proof that olives only ever narrow the suspects down.
-part of reasoning
+// The proof that olives only ever narrow the suspects down. The filter relies on that when it stops
+// at a few suspects.
+part of filter
 
 // A snake that has been cleared stays cleared, whatever is heard later.
-pub proof fn suspects_only_shrink(earlier: Evidence, later: Evidence) {
+proof fn suspects_only_shrink(earlier: Evidence, later: Evidence) {
   require later.adds_to(earlier)
 
   claim every snake in suspects(later) { suspects(earlier).has(snake) }
@@ -14,7 +15,7 @@ pub proof fn suspects_only_shrink(earlier: Evidence, later: Evidence) {
   prove every snake: Snake {
     if no_reason_applies(later, snake) { no_reason_applies(earlier, snake) }
   } by {
-    doubt_was_there(earlier, later, snake)
+    was_suspect_before(earlier, later, snake)
   }
 
   stricter_keeps_fewer(
@@ -25,7 +26,7 @@ pub proof fn suspects_only_shrink(earlier: Evidence, later: Evidence) {
 }
 
 // An olive clears its eater if anybody else objects.
-pub proof fn objection_clears_eater(evidence: Evidence, olive: Olive, objector: Snake) {
+proof fn objection_clears_eater(evidence: Evidence, olive: Olive, objector: Snake) {
   require evidence.olives.has(olive), olive.objectors.has(objector), objector != olive.eater
 
   claim not suspects(evidence).has(olive.eater)
@@ -34,7 +35,7 @@ pub proof fn objection_clears_eater(evidence: Evidence, olive: Olive, objector: 
 }
 
 // If a snake is still a suspect after its own olive, nobody else is.
-pub proof fn fed_suspect_is_alone(evidence: Evidence, eater: Snake) {
+proof fn fed_suspect_is_alone(evidence: Evidence, eater: Snake) {
   require evidence.has_had_olive(eater), suspects(evidence).has(eater)
 
   claim suspects(evidence).size == 1
@@ -52,7 +53,7 @@ pub proof fn fed_suspect_is_alone(evidence: Evidence, eater: Snake) {
   }
 }
 
-proof fn doubt_was_there(earlier: Evidence, later: Evidence, suspect: Snake) {
+proof fn was_suspect_before(earlier: Evidence, later: Evidence, suspect: Snake) {
   require later.adds_to(earlier), no_reason_applies(later, suspect)
 
   claim no_reason_applies(earlier, suspect)
@@ -109,5 +110,18 @@ proof fn crowding_lasts(earlier: Evidence, later: Evidence, suspect: Snake, host
   prove every guest in before { after.has(guest) }
   prove if before.size == 2 {
     before[0] < before[1] and after.has(before[0]) and after.has(before[1])
+  }
+}
+
+// This is stated for any list, since the prover would otherwise try each of the ways that twelve
+// snakes could pass a test.
+proof fn stricter_keeps_fewer<T: Exact>(items: [T], strict: fn(T) -> Bool, loose: fn(T) -> Bool) {
+  require every item in items {
+    if strict(item) { loose(item) }
+  }
+
+  claim items.filter(strict).size <= items.filter(loose).size
+  claim if any item in items { loose(item) and not strict(item) } {
+    items.filter(strict).size < items.filter(loose).size
   }
 }

@@ -1,18 +1,23 @@
-// Decides whether an ordinary breakfast can be solved. It counts on short steps alone, and so
-// misses some safe olives, but a cleverer plan would change the seeds' games.
-part plan_proof
+// Picks which ordinary breakfasts are served, and does nothing else. What the game says about
+// olives all comes from safety, which is exact. This filter counts on short steps alone, so it
+// turns away some breakfasts that could be solved. Letting more through, or fewer, would change the
+// seeds' mornings.
+//
+// The rest of this folder proves that a breakfast which passes can be solved. That spares the deal
+// from asking safety too, which would have to list every ring.
+part filter_proof, progress_proof
 
-import ./evidence { Evidence, Olive, Snake, everyone }
-import ./reasoning {
-  could_be_neighbors, fed_suspect_is_alone, neighbors_could_be, objection_clears_eater, suspects,
-  suspects_only_shrink,
+import ../evidence { Evidence, Food, Olive, Snake, everyone }
+import ../reasoning {
+  could_be_neighbors, could_supply, dependents, depends_on, is_cleared_by, is_needed,
+  neighbors_could_be, no_reason_applies, reason_to_clear, suspects, would_crowd,
 }
-import ./ring { Ring, could_answer, is_honest }
-import ./safety { is_safe, is_solvable }
+import ../ring { Ring, could_answer, is_honest }
+import ../safety { is_safe, is_solvable }
 
-// Whether this many olives are sure to leave one suspect, whoever objects to them.
-pub fn can_settle(evidence: Evidence, olives: Size) -> Bool {
-  decreases (olives, 2)
+// Evidence passes if this many olives can leave one suspect, whoever objects to them.
+pub fn passes_filter(evidence: Evidence, olives: Size) -> Bool {
+  decreases (olives, 1)
 
   claim never panics except ["deep recursion"]
   claim terminates
@@ -20,31 +25,29 @@ pub fn can_settle(evidence: Evidence, olives: Size) -> Bool {
   claim if result { is_solvable(evidence, olives) } by { plan_is_solution(evidence, olives) }
 
   // An olive given to a suspect either exposes it or clears it, and the last suspect needs none.
-  suspects(evidence).size <= olives + 1 or first_sure_eater(evidence, olives) is not none
-}
-
-fn first_sure_eater(evidence: Evidence, olives: Size) -> Snake? {
-  decreases (olives, 1)
-
-  claim if result is some(eater) {
-    is_planned(evidence, eater, olives)
-  } else {
-    every eater: Snake { not is_planned(evidence, eater, olives) }
-  }
-
-  if olives == 0 { return none }
   suspected = suspects(evidence)
+  if suspected.size <= olives + 1 { return true }
+  if olives == 0 { return false }
+
+  // The suspects are only tried first to save time.
   eaters = suspected + everyone.filter(snake => not suspected.has(snake))
   prove every snake: Snake { eaters.has(snake) }
-  for eater in eaters {
-    if is_sure(evidence, eater, suspected, olives) { return eater }
+  for at, eater in eaters {
+    invariant every tried in eaters[..at] { not is_planned(evidence, tried, olives) }
+
+    if every_outcome_passes(evidence, eater, suspected, olives) { return true }
   }
 
-  none
+  false
 }
 
-// Whether these olives settle the matter, whoever objects, if `eater` gets the first.
-fn is_sure(evidence: Evidence, eater: Snake, suspected: [Snake], olives: Size) -> Bool {
+// Whether the evidence still passes, whoever objects, once `eater` has had one of these olives.
+fn every_outcome_passes(
+  evidence: Evidence,
+  eater: Snake,
+  suspected: [Snake],
+  olives: Size,
+) -> Bool {
   proved require olives > 0 and suspected == suspects(evidence)
   decreases (olives, 0)
 
@@ -55,7 +58,7 @@ fn is_sure(evidence: Evidence, eater: Snake, suspected: [Snake], olives: Size) -
   for at, olive in outcomes {
     invariant every done in outcomes[..at] { has_plan_after(evidence, done, olives - 1) }
 
-    if not can_settle(evidence.with_olive(olive), olives - 1) { return false }
+    if not passes_filter(evidence.with_olive(olive), olives - 1) { return false }
   }
 
   true
