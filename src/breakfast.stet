@@ -5,7 +5,7 @@ import ./ordinary_filter/filter { has_plan, passes_filter }
 import ./reasoning { suspects }
 import ./ring { could_be_stranger, ring_size }
 import ./safety { is_safe, is_solvable, safe_eaters }
-import ./search { possible_strangers }
+import ./search { ring_without }
 
 // Each is dealt from its own stream of the seed, so that one doesn't spoil the other. The cast has
 // the streams from 1 up.
@@ -57,7 +57,8 @@ fn is_worth_serving(breakfast: Evidence, difficulty: Difficulty) -> Bool {
   claim if result and breakfast.olives.is_empty() { is_fair(breakfast, difficulty) }
 
   suspected = suspects(breakfast)
-  if suspected.size != suspect_count or possible_strangers(breakfast) != suspected { return false }
+  if suspected.size != suspect_count { return false }
+  if suspected.any(snake => ring_without(breakfast, snake, everyone) is none) { return false }
   match difficulty {
     :ordinary => passes_filter(breakfast, difficulty.olive_count)
     :hard => {
