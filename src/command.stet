@@ -1,5 +1,4 @@
-// Reads what the player types. Olives and the one guess can't be taken back, so a line that might
-// mean something else is refused.
+// Reads what the player types.
 import ./cast { Cast }
 import ./evidence { Snake, everyone }
 
@@ -25,11 +24,36 @@ pub type Mistake =
   | only_a_name(Snake)
 
 pub fn parse(line: Str, cast: Cast) -> Command {
-  // A cross can be rubbed out, so its list may be written more freely than an olive or the guess.
-  is_list = is_line_of_crosses(line)
-  lowered = if is_list { tidy(line.replace(",", " ")) } else { tidy(line) }
-  words = lowered.words().filter(word => not (is_list and word is "and" | "off" | "out"))
-  match words {
+  lowered = line.lower_ascii()
+  match verb_of(lowered) {
+    "cross" | "x" => :cross(read_list_freely(lowered, cast) else fail Mistake.cross_for_nobody)
+    "uncross" => :uncross(read_list_freely(lowered, cast) else fail Mistake.uncross_for_nobody)
+    else => read_strictly(lowered, cast)
+  }
+}
+
+// The first word, up to any comma, as in "x,b".
+fn verb_of(line: Str) -> Str? { (try trimmed(line).words().first()).cut(',').0 }
+
+// A cross can be rubbed out, so its list may be written as a person would. Returns the snakes after
+// the verb, or none if there aren't any.
+fn read_list_freely(line: Str, cast: Cast) -> List<Snake>? {
+  // A comma counts as a space even after a full stop, so commas go before the line is trimmed.
+  spaced = line.replace(",", " ")
+  var snakes = List<Snake>()
+  for at, word in trimmed(spaced).words() {
+    is_verb = at == 0
+    if is_verb or word is "and" | "off" | "out" { continue }
+    snakes.push(find(word, cast) else fail Mistake.no_such_snake)
+  }
+
+  if snakes.is_empty() { none } else { snakes }
+}
+
+// Olives and the one guess can't be taken back, so no word or comma is passed over, and a line that
+// might mean something else is refused.
+fn read_strictly(line: Str, cast: Cast) -> Command {
+  match trimmed(line).words().list() {
     [] => fail Mistake.blank
     ["notes"] => :notes
     ["look" | "quarrel"] => :look
@@ -46,26 +70,12 @@ pub fn parse(line: Str, cast: Cast) -> Command {
       | ["give", "an", "olive", "to", who] =>
         :olive(find(who, cast) else fail Mistake.no_such_snake)
     ["name" | "accuse", who] => :name(find(who, cast) else fail Mistake.no_such_snake)
-    ["cross" | "x"] => fail Mistake.cross_for_nobody
-    ["uncross"] => fail Mistake.uncross_for_nobody
-    ["cross" | "x", ..] => :cross(find_all(words[1..], cast))
-    ["uncross", ..] => :uncross(find_all(words[1..], cast))
     [who] => fail Mistake.only_a_name(find(who, cast) else fail Mistake.not_a_command)
     else => fail Mistake.not_a_command
   }
 }
 
-fn tidy(line: Str) -> Text { line.trim().trim_chars(ascii_set(".!")).lower_ascii() }
-
-fn is_line_of_crosses(line: Str) -> Bool {
-  lowered = tidy(line)
-  first = lowered.words().first() else return false
-  first.cut(',').0 is "cross" | "x" | "uncross"
-}
-
-fn find_all(words: [Str], cast: Cast) -> List<Snake> {
-  words.map(word => find(word, cast) else fail Mistake.no_such_snake)
-}
+fn trimmed(line: Str) -> Str { line.trim().trim_chars(ascii_set(".!")) }
 
 // An initial will do, since no two share one. A longer start of a name may be a plain word, as in
 // "give in".

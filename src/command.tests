@@ -136,6 +136,11 @@ test "what comes before the verb isn't passed over" {
   expect read(each(",cross b", ", x b", "and uncross b", "off cross b")) fails :not_a_command
 }
 
+test "a comma at the end of a list counts as a space, whichever side of the full stop it's on" {
+  expect read(each("x b.,", "x b,.")) == :cross([1])
+  expect read("x b.,.") fails :no_such_snake
+}
+
 test "crosses can be written as the game writes them, with off, commas and and" with scenarios {
   text = play("--hard --seed 7", [
     "cross off Ernest",
