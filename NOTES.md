@@ -37,29 +37,35 @@ None.
 
 ### Commands and crosses
 - Capitals make no difference to a name or an initial. A name by itself neither feeds nor accuses.
-- A comma may come straight after `cross`, `x` or `uncross`, as in `x,b`, but not before it.
+- A line that's no command, even a blank one, is answered with a list of all the commands.
+- After `cross`, `x` or `uncross`, a comma counts as a space, even in `x,b`, and "and", "off" and "out" are
+  passed over. Any other word that isn't a snake leaves the crosses as they were. Nothing is passed over
+  before the verb, or in a line that gives an olive or names the stranger.
 - A cross is the player's opinion, and the game never says whether it's right. A crossed-off snake can
-  still be fed or named, and Medusa may suggest its olive.
+  still be fed or named, and Medusa may suggest its olive. Crosses aren't kept when the player leaves.
 - Quitting, or the end of input, doesn't give the answer away.
 - The exit code is 0 however the game ends, and 2 for a wrong option or input that can't be read.
 
 ### Hints and steps
-- Hints are free, and use only what the player has heard.
+- Hints are free, and use only what the player has heard. If no olive is safe, Medusa says so.
 - How to clear a snake opens Medusa's first step, even if she has said who's left before that.
 - After the plainest steps comes the shortest chain: who has to lie beside whom, who has no side left, or
   a ring that would close too soon. Each sentence follows from `notes` and the step's earlier sentences.
   A chain has at most 16 links.
 - A step says once what a snake ate and tastes, and names together everyone whom that rules out.
-- Medusa has only told of the snakes that a step called attached. If a cross kept one out of that
-  step and is rubbed out, it gets a step of its own, on all that has been heard by then. The reason
-  may be one that she gave for another snake.
+- Medusa has only told of the snakes that a step called attached. Once a cross that kept a snake out of her
+  steps is rubbed out, it gets a step of its own, on all that has been heard by then. The reason may be one
+  that she gave for another snake.
 
 ### The ending
 - The answer is the stranger. Reasoning may leave some of the ring's order open, and the ending shows it.
 - The ending only says that Medusa has tried every ring after the player's last olive, or its route's.
-  After any other olive, a snake that has no step which can be checked waits for a later one.
-- An olive has no line under it if it rules out only snakes that have to wait. Once all eleven have had
-  their steps, the ending tells no more olives.
+  After any other olive, a snake that has no step which can be checked waits for a later one. Until then,
+  each "That leaves" is followed by a sentence such as "Felix is ruled out too, but that's hard to show
+  yet."
+- An olive with no step under it says "That clears nobody new" if it rules out nobody new, and has no line
+  under it if it rules out only snakes that have to wait.
+- Once all eleven have had their steps, the ending tells no more olives.
 - When the ending goes back, its route goes on with the olives that Medusa would suggest, and those of the
   player's that it keeps count toward the jar. The steps under the olives that it drops no longer count.
   So a snake that had its step there may be "ruled out too" again, or back on the list, until it has had
