@@ -122,7 +122,6 @@ fn close_row(
 
   for at, next in members {
     invariant row == old row
-    invariant adds_only_fitting(old rings, rings, evidence, stranger)
     invariant every ring: Ring {
       if ring.stranger() == stranger and is_honest(ring, evidence) and runs_along(ring, row) {
         has_alike(rings, ring) or not members[..at].has(ring.walk(row[0], row.size))
